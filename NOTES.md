@@ -1,0 +1,16 @@
+# Notes
+
+## Open questions about the spec
+- **Is the loose end of a crease a vertex?** The spec speaks of creases that meet, and a loose end
+  meets nothing. Paper can't fold there, so it's judged as a vertex with one crease, and fails.
+- **Does the tolerance apply to "no wider than either neighbor"?** It does here, or rounding would
+  decide between wedges that were drawn equal.
+
+## Rules that must always hold
+1. A vertex that breaks any of the four conditions never passes.
+2. A vertex that meets all four is never failed, even if its angles were rounded a little.
+3. No place where creases meet inside the sheet is overlooked, even where they only cross.
+4. A point on the paper's edge is never judged.
+5. Every failure tells me which vertex it is, and gives a reason that's true of it.
+6. I'm told "locally foldable" just when every vertex passes, and always with the warning that the
+   whole sheet is unproven.
