@@ -1,0 +1,9 @@
+import ./wedge { Degrees, Fold, Wedge }
+
+// Reads a ring such as "M30 V90": a mountain, a 30 degree wedge, a valley and a 90 degree wedge.
+pub fn ring_of(text: Str) -> List<Wedge> {
+  text.words().map(word => {
+    fold: Fold = if word.starts_with("M") { :mountain } else { :valley }
+    Wedge { fold, width: Degrees.read(word[1..]) else panic("a width is a number") }
+  })
+}
