@@ -1,0 +1,96 @@
+// The four conditions for one vertex to fold flat.
+import ./crimp { crimp_all, crimps_to, may_crimp, surplus }
+import ./wedge { Degrees, Tolerance, Wedge }
+
+// The wedges around a point inside the sheet, which fill one turn.
+pub type Vertex { pub readonly wedges: List<Wedge> }
+  claim @wedges.sum(wedge => wedge.width) == 360
+  claim every wedge in @wedges { 0 < wedge.width <= 360 }
+
+// Returns none unless every wedge has some width, and they add up to 360 degrees.
+pub fn Vertex.of(wedges: [Wedge]) -> Vertex? {
+  claim (result is not none)
+    == (wedges.all(wedge => 0 < wedge.width <= 360) and wedges.sum(wedge => wedge.width) == 360)
+  claim if result is some(vertex) { vertex.wedges == wedges }
+
+  if not wedges.all(wedge => 0 < wedge.width <= 360) { return none }
+  if wedges.sum(wedge => wedge.width) != 360 { return none }
+  Vertex { wedges }
+}
+
+// Why a vertex can't fold flat.
+pub type Flaw =
+  | odd_count(creases: Int)
+  | alternate_angles(sum: Degrees)  // The other wedges add up to 360 minus this.
+  | fold_counts(mountains: Int, valleys: Int)
+  | stuck(left: List<Wedge>)  // These are the wedges that the final test couldn't get past.
+
+// The first, third, fifth and later wedges, added up.
+spec fn every_other(ring: [Wedge]) -> Degrees {
+  if ring.is_empty() { return 0 }
+  last = ring.size - 1
+  every_other(ring[..last]) + if last % 2 == 0 { ring[last].width } else { 0 }
+}
+
+spec fn has_flat_angles(ring: [Wedge], tolerance: Tolerance) -> Bool {
+  180 - tolerance <= every_other(ring) <= 180 + tolerance
+}
+
+spec fn counts_differ_by_two(ring: [Wedge]) -> Bool { surplus(ring) == 2 or surplus(ring) == -2 }
+
+// The spec's four conditions.
+pub spec fn meets_every_condition(ring: [Wedge], tolerance: Tolerance) -> Bool {
+  ring.size % 2 == 0
+    and has_flat_angles(ring, tolerance)
+    and counts_differ_by_two(ring)
+    and any end: List<Wedge> {
+      crimps_to(ring, end, tolerance) and end.size == 2 and end[0].fold == end[1].fold
+    }
+}
+
+// True if the flaw, with the numbers in it, describes a condition that the ring breaks.
+pub spec fn is_true_of(flaw: Flaw, ring: [Wedge], tolerance: Tolerance) -> Bool {
+  match flaw {
+    :odd_count(creases) => creases == ring.size and creases % 2 == 1
+    :alternate_angles(sum) => sum == every_other(ring) and not has_flat_angles(ring, tolerance)
+    :fold_counts(mountains, valleys) => mountains + valleys == ring.size
+      and mountains - valleys == surplus(ring)
+      and not counts_differ_by_two(ring)
+    :stuck(left) => crimps_to(ring, left, tolerance)
+      and left.size > 2
+      and every at in 0..left.size { not may_crimp(left, at, tolerance) }
+  }
+}
+
+fn alternate_sum(ring: [Wedge]) -> Degrees {
+  claim result == every_other(ring)
+
+  var sum: Degrees = 0
+  for at, wedge in ring {
+    invariant sum == every_other(ring[..at])
+
+    if at % 2 == 0 { sum += wedge.width }
+  }
+
+  sum
+}
+
+// Returns the first condition that the vertex breaks, in the spec's order, or none if it passes.
+pub fn Vertex.flaw(self, tolerance: Tolerance) -> Flaw? {
+  claim if result is none { meets_every_condition(@wedges, tolerance) }
+  claim if result is some(flaw) { is_true_of(flaw, @wedges, tolerance) }
+  claim terminates
+
+  if @wedges.size % 2 != 0 { return :odd_count(@wedges.size) }
+
+  sum = alternate_sum(@wedges)
+  if (sum - 180).abs() > tolerance { return :alternate_angles(sum) }
+
+  mountains = @wedges.count(wedge => wedge.fold == :mountain)
+  valleys = @wedges.count(wedge => wedge.fold == :valley)
+  if (mountains - valleys).abs() != 2 { return :fold_counts(mountains, valleys) }
+
+  // A crimp removes one crease of each kind, so if just two are left, they're of the same kind.
+  left = crimp_all(@wedges, tolerance)
+  if left.size > 2 { :stuck(left) } else { none }
+}

@@ -1,0 +1,33 @@
+import ./helpers { ring_of }
+
+fn flaw_of(text: Str, tolerance: Tolerance = 0.01) -> Flaw? {
+  (Vertex.of(ring_of(text)) else panic("the wedges fill one turn")).flaw(tolerance)
+}
+
+test "a vertex's wedges fill exactly one turn" {
+  expect Vertex.of(ring_of(each("", "M180 M179.9", "M180 V0 M0 M180", "M400 M-40"))) is none
+}
+
+test "well-known vertices pass" {
+  expect flaw_of("V180 V180") is none                // a straight fold
+  expect flaw_of("M90 M90 M90 V90") is none          // a map fold
+  expect flaw_of("M60 V120 M120 M60") is none        // Miura's fold
+  expect flaw_of("M45 V45 M90 M45 V45 M90") is none  // a waterbomb base
+}
+
+test "each condition has its own reason" {
+  expect flaw_of("M360") == :odd_count(1)
+  expect flaw_of("M120 M120 V120") == :odd_count(3)
+  expect flaw_of("M90 M270") == :alternate_angles(90)
+  expect flaw_of("M100 M80 M100 V80") == :alternate_angles(200)
+  expect flaw_of("M180 V180") == :fold_counts(1, 1)
+  expect flaw_of("V90 V90 V90 V90") == :fold_counts(0, 4)
+  expect flaw_of("M100 M30 M80 V150") == :stuck(ring_of("M100 M30 M80 V150"))
+}
+
+test "alternate angles may miss 180 by the tolerance, and no more" {
+  expect flaw_of(each("M180.01 M179.99", "M179.99 M180.01")) is none
+  expect flaw_of("M180.010000001 M179.989999999") == :alternate_angles(180.010000001)
+  expect flaw_of("M179.989999999 M180.010000001") == :alternate_angles(179.989999999)
+  expect flaw_of("M181 M179", tolerance: 1) is none
+}
