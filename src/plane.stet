@@ -1,0 +1,46 @@
+// Points and straight segments.
+import vectors { Vec2 }
+
+pub type Point = Vec2<F64>
+pub data Segment { from: Point, to: Point }
+
+pub fn point(x: F64, y: F64) -> Point { Vec2 { x, y } }
+
+pub fn distance(a: Point, b: Point) -> F64 { (a - b).length() }
+
+// The longer side of the box around the points.
+pub fn extent(points: [Point]) -> F64 {
+  require not points.is_empty()
+
+  var low = points[0], high = points[0]
+  for each_point in points {
+    low = low.min(each_point)
+    high = high.max(each_point)
+  }
+
+  (high - low).max_abs_component()
+}
+
+pub fn Segment.span(self) -> Vec2<F64> { @to - @from }
+
+pub fn Segment.length(self) -> F64 { @span().length() }
+
+// The point that's `fraction` of the way along.
+pub fn Segment.at(self, fraction: F64) -> Point { @from + @span().scale(fraction) }
+
+// How far a point is to the left of the segment's whole line. It's negative on the right.
+pub fn Segment.offset(self, other: Point) -> F64 { @span().cross(other - @from) / @length() }
+
+// How far a point is from the nearest point of the segment.
+pub fn Segment.distance_to(self, other: Point) -> F64 {
+  fraction = @span().dot(other - @from) / @span().length_squared()
+  distance(@at(fraction.clamp(0.0, 1.0)), other)
+}
+
+test "distances are measured to the line for an offset, and else to the segment" {
+  segment = Segment { from: point(0.0, 0.0), to: point(2.0, 0.0) }
+  expect segment.offset(point(5.0, 4.0)) == 4.0
+  expect segment.offset(point(1.0, -3.0)) == -3.0
+  expect segment.distance_to(point(1.0, -3.0)) == 3.0
+  expect segment.distance_to(point(each(5.0, -3.0), 4.0)) == 5.0
+}

@@ -1,0 +1,75 @@
+// The outline of the paper, which says what's inside it and what's on its edge.
+import ./plane { Point, Segment, extent }
+
+// Within these limits, a float's rounding is far smaller than the snap distance.
+const max_coordinate = 1_000_000.0
+const min_size = 0.01
+
+// The snap distance as a share of the sheet's size. It's 1.5 microns on a 15 cm square.
+const snap_share = 0.00001
+
+// A convex polygon.
+pub type Sheet {
+  sides: List<Segment>,  // These run counterclockwise, so the paper is on their left.
+
+  // Things that are no farther apart than this are in the same place. Without it, creases with
+  // rounded coordinates would just miss each other.
+  pub readonly snap: F64,
+}
+
+pub table SheetError | message: Str {
+  too_few_corners    | "a sheet needs at least three corners"
+  too_far            | "a corner's coordinates must be from -1000000 to 1000000"
+  too_small          | "a sheet must be at least 0.01 across"
+  not_convex         | "the corners must go in order around a convex shape"
+}
+
+// The corners may go around in either direction.
+pub fn Sheet.new(corners: [Point]) -> Sheet {
+  if corners.size < 3 { fail SheetError.too_few_corners }
+  if not corners.all(
+    corner => corner.x.abs() <= max_coordinate and corner.y.abs() <= max_coordinate
+  ) {
+    fail SheetError.too_far
+  }
+
+  size = extent(corners)
+  if size < min_size { fail SheetError.too_small }
+  snap = size * snap_share
+
+  var sides = List<Segment>(), area = 0.0
+  for at, from in corners {
+    to = corners[(at + 1) % corners.size]
+    area += (from - corners[0]).cross(to - corners[0]) / 2.0
+    side = Segment { from, to }
+    if side.length() > snap { sides.push(side) }  // A repeated corner adds no side.
+  }
+
+  if area < 0.0 {
+    sides = sides.map(side => Segment { from: side.to, to: side.from })
+  }
+
+  sheet = Sheet { sides, snap }
+  if sides.size < 3
+      or area.abs() <= size * snap
+      or not corners.all(corner => sheet.contains(corner)) {
+    fail SheetError.not_convex
+  }
+
+  sheet
+}
+
+// True if the point is inside the sheet or on its edge.
+pub fn Sheet.contains(self, point: Point) -> Bool {
+  @sides.all(side => side.offset(point) >= -@snap)
+}
+
+// True if the point is inside the sheet, and not on its edge.
+pub fn Sheet.is_interior(self, point: Point) -> Bool {
+  @sides.all(side => side.offset(point) > @snap)
+}
+
+// True if the whole segment lies along one side.
+pub fn Sheet.is_along_edge(self, segment: Segment) -> Bool {
+  @sides.any(side => side.offset(segment.from) <= @snap and side.offset(segment.to) <= @snap)
+}
