@@ -16,3 +16,9 @@ pub fn points_of(text: Str) -> List<Point> {
     point(numbers[0], numbers[1])
   })
 }
+
+// Turns a point about the origin, and keeps six decimal places, as a drawing program might.
+pub fn turned_and_rounded(spot: Point, degrees: F64) -> Point {
+  turned = spot.rotate(point(degrees.to_radians().cos(), degrees.to_radians().sin()))
+  turned.map(coordinate => (coordinate * 1e6).round() / 1e6)
+}

@@ -37,10 +37,32 @@ pub fn Segment.distance_to(self, other: Point) -> F64 {
   distance(@at(fraction.clamp(0.0, 1.0)), other)
 }
 
+// Where two segments pass through each other. It's none if they're apart, or only touch.
+pub fn Segment.crossing(self, other: Segment) -> Point? {
+  if @span().cross(other.from - @from) * @span().cross(other.to - @from) >= 0.0 { return none }
+  start = other.span().cross(@from - other.from)
+  end = other.span().cross(@to - other.from)
+  if start * end >= 0.0 { return none }
+  @at(start / (start - end))
+}
+
+// The sine of the angle between two segments, from 0 if they're parallel to 1 at a right angle.
+pub fn Segment.steepness(self, other: Segment) -> F64 {
+  @span().cross(other.span()).abs() / (@length() * other.length())
+}
+
 test "distances are measured to the line for an offset, and else to the segment" {
   segment = Segment { from: point(0.0, 0.0), to: point(2.0, 0.0) }
   expect segment.offset(point(5.0, 4.0)) == 4.0
   expect segment.offset(point(1.0, -3.0)) == -3.0
   expect segment.distance_to(point(1.0, -3.0)) == 3.0
   expect segment.distance_to(point(each(5.0, -3.0), 4.0)) == 5.0
+}
+
+test "segments cross only if each has an end on both sides of the other" {
+  segment = Segment { from: point(0.0, 0.0), to: point(2.0, 0.0) }
+  expect segment.crossing(Segment { from: point(0.0, -1.0), to: point(2.0, 3.0) })
+    == point(0.5, 0.0)
+  expect segment.crossing(Segment { from: point(1.0, 0.0), to: point(1.0, 1.0) }) is none
+  expect segment.crossing(Segment { from: point(3.0, -1.0), to: point(3.0, 1.0) }) is none
 }
