@@ -1,0 +1,107 @@
+// Turns the creases on a sheet into the vertices that have to be judged.
+import ./junctions { Junction, find_junctions }
+import ./plane { Point, Segment, distance }
+import ./sheet { Sheet }
+import ./vertex { Vertex }
+import ./wedge { Degrees, Fold, Wedge }
+
+// `line` names the crease in failures. For a pattern that's read from text, it's the line number.
+pub data Crease { line: Int, fold: Fold, segment: Segment }
+
+// A vertex, with where it is and the creases that reach it.
+pub data Site { at: Point, lines: List<Int>, vertex: Vertex }
+
+pub type Pattern { pub readonly sheet: Sheet, pub readonly sites: List<Site> }
+  claim every site in @sites { @sheet.is_interior(site.at) }
+
+pub type CreaseError =
+  | outside(line: Int)
+  | too_short(line: Int)
+  | opposite_overlap(line: Int, earlier_line: Int)
+
+pub fn Pattern.new(take sheet: Sheet, creases: [Crease]) -> Pattern {
+  for crease in creases {
+    if not sheet.contains(crease.segment.from) or not sheet.contains(crease.segment.to) {
+      fail CreaseError.outside(crease.line)
+    }
+
+    // Both ends of a shorter crease could snap to one point, and it would vanish.
+    if crease.segment.length() <= 3.0 * sheet.snap { fail CreaseError.too_short(crease.line) }
+  }
+
+  inner = creases.filter(crease => not sheet.is_along_edge(crease.segment))
+  var sites = List<Site>()
+  for junction in find_junctions(inner.map(crease => crease.segment), sheet.snap) {
+    // This comes first because two creases may overlap all the way from edge to edge.
+    arms = without_overlaps(arms_at(junction, inner, sheet.snap), sheet.snap)
+    if not sheet.is_interior(junction.at) { continue }
+    lines = junction.members.map(index => inner[index].line)
+    sites.push(Site { at: junction.at, lines, vertex: vertex_of(arms) })
+  }
+
+  Pattern { sheet, sites }
+}
+
+// The part of a crease that leads away from a junction. A crease that passes through has two.
+data Arm { line: Int, fold: Fold, direction: Degrees, length: F64 }
+
+fn arms_at(junction: Junction, creases: [Crease], snap: F64) -> List<Arm> {
+  var arms = List<Arm>()
+  for index in junction.members {
+    crease = creases[index]
+
+    // The direction comes from the whole crease, so that snapping never bends it.
+    forward = direction_of(crease.segment)
+    for (end, direction) in [
+      (crease.segment.to, forward),
+      (crease.segment.from, (forward + 180) % 360),
+    ] {
+      length = distance(junction.at, end)
+      if length > snap {
+        arms.push(Arm { line: crease.line, fold: crease.fold, direction, length })
+      }
+    }
+  }
+
+  arms
+}
+
+// Counterclockwise from the x axis, from 0 up to but not including 360.
+fn direction_of(segment: Segment) -> Degrees {
+  radians = segment.span().y.atan2(segment.span().x)
+  degrees = Degrees.from_float(radians.to_degrees(), :half_even) else panic("a crease is finite")
+  (degrees + 360) % 360
+}
+
+// True if the shorter arm stays within the snap distance of the longer. The limit of a degree stops
+// the stub of a crease that overshoots a junction from overlapping everything near it.
+fn Arm.overlaps(self, other: Arm, snap: F64) -> Bool {
+  difference = (@direction - other.direction).abs()
+  angle = min(difference, 360 - difference)
+  angle < 1 and F64(angle).to_radians() * min(@length, other.length) <= snap
+}
+
+// A crease that's drawn twice is one crease. The longer arm stays, as its direction is more exact.
+fn without_overlaps(arms: [Arm], snap: F64) -> List<Arm> {
+  var kept = List<Arm>()
+  for arm in arms.sorted_by(arm => -arm.length) {
+    if kept.first_where(other => other.fold != arm.fold and other.overlaps(arm, snap))
+        is some(other) {
+      fail CreaseError.opposite_overlap(max(arm.line, other.line), min(arm.line, other.line))
+    }
+
+    if not kept.any(other => other.overlaps(arm, snap)) { kept.push(arm) }
+  }
+
+  kept
+}
+
+fn vertex_of(arms: [Arm]) -> Vertex {
+  ring = arms.sorted_by(arm => arm.direction)
+  wedges = List.filled_by(ring.size, at => {
+    next = if at + 1 < ring.size { ring[at + 1].direction } else { ring[0].direction + 360 }
+    Wedge { fold: ring[at].fold, width: next - ring[at].direction }
+  })
+
+  Vertex.of(wedges) else panic("a junction has arms, and they point in different directions")
+}

@@ -1,0 +1,83 @@
+import ./helpers { points_of, ring_of }
+import ./plane { point }
+
+// Takes creases such as "M 0,0 10,10", on a square that's 10 across.
+fn pattern_of(texts: [Str]) -> Pattern {
+  creases = List.filled_by(texts.size, at => {
+    ends = points_of(texts[at][1..])
+    fold: Fold = if texts[at].starts_with("M") { :mountain } else { :valley }
+    Crease { line: at + 1, fold, segment: Segment { from: ends[0], to: ends[1] } }
+  })
+
+  Pattern(Sheet(points_of("0,0 10,0 10,10 0,10")), creases)
+}
+
+fn rings_of(texts: [Str]) -> List<List<Wedge>> {
+  pattern_of(texts).sites.map(site => site.vertex.wedges)
+}
+
+test "creases become wedges, counterclockwise from the x axis" {
+  sites = pattern_of(["M 0,0 10,10", "V 5,10 5,5", "M 5,5 10,5"]).sites
+  expect sites.size == 1 and sites[0].at == point(5.0, 5.0) and sites[0].lines == [1, 2, 3]
+  expect sites[0].vertex.wedges == ring_of("M45 M45 V135 M135")
+}
+
+test "a crossing and a loose end are vertices" {
+  expect rings_of(["M 0,0 10,10", "V 0,10 10,0"]) == [ring_of("M90 V90 M90 V90")]
+  expect rings_of(["V 0,0 3,4"]) == [ring_of("V360")]
+}
+
+test "points on the edge aren't vertices, and creases along it don't count" {
+  expect rings_of([]).is_empty()
+  expect rings_of(["M 5,0 0,10", "M 5,0 10,10", "V 5,0 5,10", "V 0,0 0,10", "M 0,2 0,7"]).is_empty()
+  expect rings_of(["M 5,0.00009 5,10.00009"]).is_empty()
+  expect rings_of(["M 5,0.0002 5,10"]) == [ring_of("M360")]
+}
+
+test "a crease that's drawn twice counts once" {
+  straight = ring_of("M180 M180")
+  expect rings_of(["M 0,5 6,5", "M 10,5 4,5"]) == [straight, straight]
+  expect rings_of(["M 0,5 10,5", "M 4,5.00001 6,4.99999"]) == [straight, straight]
+}
+
+test "a mountain can't lie on a valley, but it may continue one" {
+  expect pattern_of([
+    "M 0,5 10,5",
+    each("V 10,5 0,5", "V 4,5.00001 6,4.99999"),
+  ]) fails :opposite_overlap(2, 1)
+  expect rings_of(["M 0,5 5,5", "V 5,5 10,5"]) == [ring_of("V180 M180")]
+}
+
+test "a narrow wedge isn't an overlap" {
+  expect rings_of(["M 5,5 10,5", "V 5,5 10,5.001"])[0].size == 2
+}
+
+test "a crease has to be on the sheet, and have some length" {
+  expect pattern_of(["M 0,0 1,1", each("V 5,5 5,11", "V -1e308,5 5,5")]) fails :outside(2)
+  expect pattern_of([each("V 5,5 5,5", "V 5,5 5,5.0002")]) fails :too_short(1)
+}
+
+// Each step is 0.4 of the snap distance, so these ends are too close together to tell apart well.
+type Nudge = Int where -6 <= it <= 6
+data Scribble { fold: Fold, x: Nudge, y: Nudge, to_x: Nudge, to_y: Nudge, is_long: Bool }
+
+test "creases that nearly meet never cause a panic" (scribbles: List<Scribble>, at_edge: Bool) {
+  sheet = Sheet(points_of("0,0 10,0 10,10 0,10"))
+  center = point(5.0, if at_edge { 0.0003 } else { 5.0 })
+  creases = scribbles
+    .map(scribble => {
+      from = center + point(F64(scribble.x), F64(scribble.y)).scale(0.00004)
+      reach = point(F64(scribble.to_x), F64(scribble.to_y))
+      to = if scribble.is_long {
+        point(5.0, 5.0) + reach.scale(0.5)
+      } else {
+        center + reach.scale(0.00004)
+      }
+
+      Crease { line: 1, fold: scribble.fold, segment: Segment { from, to } }
+    })
+    .filter(crease => crease.segment.length() > 0.00031)
+
+  pattern = Pattern(sheet, creases) catch :opposite_overlap(_, _) { return }
+  expect pattern.sites.all(site => sheet.is_interior(site.at))
+}
