@@ -1,0 +1,42 @@
+import ./helpers { ring_of }
+
+const square = "sheet 0,0 1,0 1,1 0,1"
+
+fn error_of(text: Str) -> Text {
+  _ = parse(text) catch e { return e.text() }
+  "no error"
+}
+
+test "comments, blank lines and spacing are ignored, and the sheet may come last" {
+  sites = parse("\u{feff}# A fold\r\n\r\n  valley\t-0,.5  5e-1,+0.5# half\r\n{square}").sites
+  expect sites.size == 1 and sites[0].at == point(0.5, 0.5) and sites[0].lines == [3]
+  expect sites[0].vertex.wedges == ring_of("V360")
+}
+
+test "a pattern has exactly one valid sheet" {
+  expect error_of(each("", "mountain 0,0 1,1")) == "the pattern has no sheet"
+  expect error_of("{square}\n{square}") == "line 2: there's already a sheet"
+  expect error_of("\nsheet 0,0 1,1") == "line 2: a sheet needs at least three corners"
+}
+
+test "a line that can't be read is named" {
+  expect error_of("fold 0,0 1,1") == "line 1: expected sheet, mountain or valley, but got 'fold'"
+  expect error_of(each("valley", "valley 0,0", "valley 0,0 1,1 1,0"))
+    == "line 1: a crease needs exactly two points"
+
+  word = each("1", "1,", ",1", "1,2,3", "nan,0", "0,inf", "1e999,0", "½,0")
+  expect error_of("valley 0,0 {word}") == "line 1: expected a point such as 0.5,1 but got '{word}'"
+}
+
+test "a crease that can't be drawn is named" {
+  expect error_of("{square}\nvalley 0,0 2,2") == "line 2: the crease goes outside the sheet"
+  expect error_of("{square}\nvalley 1,1 1,1") == "line 2: the crease's ends are too close together"
+  expect error_of("{square}\nvalley 0,0 1,1\nmountain 1,1 0,0")
+    == "line 3: the crease overlaps the opposite fold on line 2"
+}
+
+test "damaged text is read or refused, without a panic" (position: u8, replacement: Text) {
+  text = "{square}\nvalley 0,0 1,1\nmountain 0.5,0.5 1,0\nmountain 0,0.25 1,0.75\n"
+  at = Int(position) % text.size
+  _ = error_of("{text[..at]}{replacement}{text[at + 1..]}")
+}
