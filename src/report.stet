@@ -1,0 +1,52 @@
+// Puts a verdict into words.
+import ./verdict { Failure, Verdict }
+import ./vertex { Flaw }
+import ./wedge { Degrees }
+
+// A line for each failing vertex, and then a line that sums up. `judged` counts interior vertices.
+pub fn report(verdict: Verdict, judged: Size) -> Text {
+  vertices = judged.with_noun("interior vertex", "interior vertices")
+  match verdict {
+    :locally_foldable_sheet_unproven => "Locally foldable ({vertices}, none failing). "
+      + "The whole sheet is unproven: distant layers might still collide.\n"
+    :not_foldable(failures) => failures.map(describe).join("")
+      + "Cannot fold flat ({vertices}, {failures.size.with_commas()} failing).\n"
+  }
+}
+
+fn describe(failure: Failure) -> Text {
+  position = "({coordinate(failure.at.x)}, {coordinate(failure.at.y)})"
+  noun = if failure.lines.size == 1 { "line" } else { "lines" }
+  lines = failure.lines.map(line => "{line}").join(", ")
+  "vertex {position} on {noun} {lines}: {reason(failure.flaw)}\n"
+}
+
+pub fn reason(flaw: Flaw) -> Text {
+  match flaw {
+    :odd_count(creases) => "the number of creases is odd ({creases})"
+    :alternate_angles(sum) =>
+      "alternate angles sum to {angle(sum)} and {angle(360 - sum)} degrees, not 180"
+    :fold_counts(mountains, valleys) =>
+      "mountains ({mountains}) and valleys ({valleys}) don't differ by two"
+    :stuck(left) => {
+      // It's no wider than its neighbors, so it can only have stayed because its folds are alike.
+      narrowest = left.min_by(wedge => wedge.width) else panic("a stuck vertex has wedges left")
+      "no wedge can be folded away with {left.size} creases left: the narrowest "
+        + "({angle(narrowest.width)} degrees) lies between two {narrowest.fold.name}s"
+    }
+  }
+}
+
+// Six places are enough to show any difference that's beyond the smallest tolerance.
+fn angle(degrees: Degrees) -> Text { F64(degrees).to_fixed(6).without_trailing_zeros() }
+
+// Eight places are enough to tell vertices apart on the smallest sheet.
+fn coordinate(number: F64) -> Text {
+  digits = number.to_fixed(8).without_trailing_zeros()
+  if digits == "-0" { "0" } else { digits }
+}
+
+test "numbers are printed without rounding noise" {
+  expect [0.1 + 0.2, -1e-17, 100.0, -2.5].map(coordinate) == ["0.3", "0", "100", "-2.5"]
+  expect angle(180.000001001) == "180.000001" and angle(29.999999999) == "30"
+}
