@@ -62,6 +62,36 @@ pub spec fn is_true_of(flaw: Flaw, ring: [Wedge], tolerance: Tolerance) -> Bool 
   }
 }
 
+// A wedge is no wider than the alternate sum that it's part of.
+proof fn wedge_fits_its_sum(ring: [Wedge]) {
+  require every wedge in ring { wedge.width > 0 }
+  claim 0 <= every_other(ring) <= ring.sum(wedge => wedge.width)
+  claim every at, wedge in ring {
+    wedge.width
+      <= if at % 2 == 0 {
+        every_other(ring)
+      } else {
+        ring.sum(each_wedge => each_wedge.width) - every_other(ring)
+      }
+  }
+}
+
+// Two things that paper plainly can't do, stated without the four conditions.
+pub proof fn impossible_vertices_fail(vertex: Vertex, tolerance: Tolerance) {
+  // Fold flat around a point while more than half a turn of it stays uncreased.
+  claim if vertex.wedges.any(wedge => wedge.width > 180 + tolerance) {
+    vertex.flaw(tolerance) is not none
+  }
+
+  // Fold the same way at every one of three or more creases.
+  claim if vertex.wedges.size > 2
+      and vertex.wedges.all(wedge => wedge.fold == vertex.wedges[0].fold) {
+    vertex.flaw(tolerance) is not none
+  }
+
+  wedge_fits_its_sum(vertex.wedges)
+}
+
 fn alternate_sum(ring: [Wedge]) -> Degrees {
   claim result == every_other(ring)
 
