@@ -14,3 +14,16 @@
 5. Every failure tells me which vertex it is, and gives a reason that's true of it.
 6. I'm told "locally foldable" just when every vertex passes, and always with the warning that the
    whole sheet is unproven.
+
+## Other rules that a user would notice
+- Two creases of the same kind that overlap are one crease. A mountain that overlaps a valley makes
+  the pattern invalid.
+- A crease that goes outside the sheet makes the pattern invalid, and so does one that's no longer
+  than 3/100,000 of the sheet's size. A sheet's size is the longer side of the box around it.
+- A crease that lies along the paper's edge is ignored.
+- A point where one straight crease is continued by another counts as a vertex with two creases.
+- A pattern with no interior vertex is locally foldable.
+- Failing vertices are listed in order of x and then y. Of an invalid pattern's mistakes, only one
+  is reported.
+- The final test takes the wedge that's narrowest compared with its neighbors, and doesn't go back to
+  try another. That can only matter where wedges differ by about the tolerance.
