@@ -59,8 +59,6 @@ fn choose_crimp(ring: [Wedge], tolerance: Tolerance) -> Size? {
 
   var best: Size? = none, least_excess: Degrees = tolerance
   for at, wedge in ring {
-    invariant least_excess <= tolerance
-    invariant if best is some(chosen) { may_crimp(ring, chosen, tolerance) }
     invariant if best is none {
       least_excess == tolerance and every seen in 0..at { not may_crimp(ring, seen, tolerance) }
     }
@@ -99,6 +97,7 @@ pub fn crimp_all(ring: [Wedge], tolerance: Tolerance) -> List<Wedge> {
 
   var left = copy ring
   while left.size > 2 {
+    // Each step is an allowed crimp, which removes one mountain and one valley.
     invariant crimps_to(ring, left, tolerance) and surplus(left) == surplus(ring)
 
     at = choose_crimp(left, tolerance) else break

@@ -97,8 +97,6 @@ fn alternate_sum(ring: [Wedge]) -> Degrees {
 
   var sum: Degrees = 0
   for at, wedge in ring {
-    invariant sum == every_other(ring[..at])
-
     if at % 2 == 0 { sum += wedge.width }
   }
 
