@@ -30,6 +30,8 @@ test "a line that can't be read is named" {
 
 test "a crease that can't be drawn is named" {
   expect error_of("{square}\nvalley 0,0 2,2") == "line 2: the crease goes outside the sheet"
+  expect error_of("sheet 0,0 1,0 0,0.001\nvalley 0,0.0005 1.005,0")
+    == "line 2: the crease goes outside the sheet"
   expect error_of("{square}\nvalley 1,1 1,1") == "line 2: the crease's ends are too close together"
   expect error_of("{square}\nvalley 0,0 1,1\nmountain 1,1 0,0")
     == "line 3: the crease overlaps the opposite fold on line 2"

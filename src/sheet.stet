@@ -37,31 +37,47 @@ pub fn Sheet.new(corners: [Point]) -> Sheet {
   if size < min_size { fail SheetError.too_small }
   snap = size * snap_share
 
-  var sides = List<Segment>(), area = 0.0
+  var area = 0.0
   for at, from in corners {
-    to = corners[(at + 1) % corners.size]
-    area += (from - corners[0]).cross(to - corners[0]) / 2.0
-    side = Segment { from, to }
-    if side.length() > snap { sides.push(side) }  // A repeated corner adds no side.
+    area += (from - corners[0]).cross(corners[(at + 1) % corners.size] - corners[0]) / 2.0
   }
 
+  var sides = sides_through(corners, snap)
   if area < 0.0 {
     sides = sides.map(side => Segment { from: side.to, to: side.from })
   }
 
-  sheet = Sheet { sides, snap }
   if sides.size < 3
       or area.abs() <= size * snap
-      or not corners.all(corner => sheet.contains(corner)) {
+      or not corners.all(corner => sides.all(side => side.offset(corner) >= -snap)) {
     fail SheetError.not_convex
   }
 
-  sheet
+  Sheet { sides, snap }
+}
+
+// A repeated corner adds no side. Each side starts where the last one ended, so a run of tiny steps
+// leaves no gap in the outline.
+fn sides_through(corners: [Point], snap: F64) -> List<Segment> {
+  require not corners.is_empty()
+
+  var sides = List<Segment>(), from = corners[0]
+  for at in 1..=corners.size {
+    side = Segment { from, to: corners[at % corners.size] }
+    if side.length() > snap {
+      sides.push(side)
+      from = side.to
+    }
+  }
+
+  sides
 }
 
 // True if the point is inside the sheet or on its edge.
 pub fn Sheet.contains(self, point: Point) -> Bool {
-  @sides.all(side => side.offset(point) >= -@snap)
+  // Being near the sides' lines isn't enough, since those stay close far beyond a sharp corner.
+  @sides.all(side => side.offset(point) >= 0.0)
+    or @sides.any(side => side.distance_to(point) <= @snap)
 }
 
 // True if the point is inside the sheet, and not on its edge.

@@ -1,4 +1,4 @@
-import ./helpers { points_of }
+import ./helpers { points_of, turned_and_rounded }
 import ./plane { point }
 
 test "a point is inside, on the edge or outside, whichever way the corners go" {
@@ -29,4 +29,98 @@ test "an outline that isn't a sheet is refused" {
   dart = "0,0 4,0 1,1 0,4"
   star = "0,10 6,-8 -9,3 9,3 -6,-8"
   expect Sheet(points_of(each(line, bow_tie, dart, star))) fails :not_convex
+}
+
+test "a sharp corner doesn't reach beyond its tip" {
+  sheet = Sheet(points_of("0,0 1,0 0,0.001"))
+  expect sheet.contains(point(1.000009, 0.0)) and not sheet.is_interior(point(1.000009, 0.0))
+  expect not sheet.contains(point(each(1.000011, 1.005), 0.0))
+}
+
+test "an edge is still an edge if it's drawn in steps that are shorter than the snap distance" {
+  // The corner at 1,1 is cut off, in 200 steps.
+  cut = List.filled_by(201, step => point(1.0 - F64(step) * 5e-6, 0.999 + F64(step) * 5e-6))
+  sheet = Sheet(points_of("0,1 0,0 1,0") + cut)
+  expect cut.all(spot => sheet.contains(spot) and not sheet.is_interior(spot))
+  expect not sheet.contains(point(0.9999, 0.9999)) and sheet.is_interior(point(0.9994, 0.9994))
+}
+
+// The model works in whole numbers, and uses no side's direction to tell inside from outside.
+data Spot { x: Int, y: Int }
+
+fn Spot.turned(self, degrees: u8) -> Point {
+  turned_and_rounded(point(F64(@x), F64(@y)), F64(degrees))
+}
+
+// A spot is inside if a ray from it crosses the outline an odd number of times.
+fn Spot.is_inside(self, sides: [(Spot, Spot)]) -> Bool {
+  crossed = sides.count(
+    ((a, b)) => (a.y > @y) != (b.y > @y)
+      and ((@x - a.x) * (b.y - a.y) < (b.x - a.x) * (@y - a.y)) == (b.y > a.y)
+  )
+
+  crossed % 2 == 1
+}
+
+fn Spot.distance_to(self, a: Spot, b: Spot) -> F64 {
+  (x, y, run, rise) = (@x - a.x, @y - a.y, b.x - a.x, b.y - a.y)
+  along = x * run + y * rise
+  if along <= 0 { return F64(x).hypot(F64(y)) }
+  if along >= run * run + rise * rise { return F64(x - run).hypot(F64(y - rise)) }
+  F64(run * y - rise * x).abs() / F64(run).hypot(F64(rise))
+}
+
+// Any three or more of these make a convex shape.
+const dial = [
+  (5, 0),
+  (4, 3),
+  (3, 4),
+  (0, 5),
+  (-3, 4),
+  (-4, 3),
+  (-5, 0),
+  (-4, -3),
+  (-3, -4),
+  (0, -5),
+  (3, -4),
+  (4, -3),
+]
+
+test "the edge is what's within the snap distance of the outline, on blunt and sharp sheets" (
+  chosen: [Bool; 12],
+  is_clockwise: Bool,
+  degrees: u8,
+) {
+  height = each(100_000, 3000, 100)
+  var corners = List<Spot>()
+  for at, (x, y) in dial {
+    if chosen[at] or at % 4 == 0 { corners.push(Spot { x: x * 100_000, y: y * height }) }
+  }
+
+  if is_clockwise { corners.reverse() }
+  sides = List.filled_by(corners.size, at => (corners[at], corners[(at + 1) % corners.size]))
+  sheet = Sheet(corners.map(corner => corner.turned(degrees)))
+
+  // The spots are near each side's line, in the middle of the side, and at and beyond its end.
+  for (a, b) in sides {
+    for share in [50_000, 99_900, 100_000, 100_002, 100_020, 100_500] {
+      for (right, up) in [(0, 0), (0, 4), (0, -7), (0, 13), (0, -13), (8, 8), (-12, 3), (12, -3)] {
+        spot = Spot {
+          x: a.x + (b.x - a.x) * share / 100_000 + right,
+          y: a.y + (b.y - a.y) * share / 100_000 + up,
+        }
+
+        gap = sides.map(((from, to)) => spot.distance_to(from, to)).min() else panic("it has sides")
+        if (gap - sheet.snap).abs() < 0.001 { continue }  // Rounding decides these.
+        is_on_edge = gap < sheet.snap
+        expect sheet.contains(spot.turned(degrees)) == (is_on_edge or spot.is_inside(sides))
+        expect sheet.is_interior(spot.turned(degrees)) == (not is_on_edge and spot.is_inside(sides))
+      }
+    }
+  }
+}
+
+test "the snap distance is 1/100,000 of the longer side of the box around the sheet" {
+  sheet = Sheet(points_of(each("-3,1 1,1 0,2", "7,-3 8,0 7,1")))
+  expect (sheet.snap - 0.00004).abs() < 1e-15
 }
