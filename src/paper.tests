@@ -52,7 +52,7 @@ fn Folded.can_finish(self, stack: [Int]) -> Bool {
   false
 }
 
-fn paper_folds_flat(folds: [Fold], widths: [Int]) -> Bool {
+pub fn paper_folds_flat(folds: [Fold], widths: [Int]) -> Bool {
   var ends: List<Int> = [0]
   for at, width in widths {
     ends.push(ends[at] + if at % 2 == 0 { width } else { -width })
