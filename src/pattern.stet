@@ -20,6 +20,15 @@ pub type CreaseError =
   | opposite_overlap(line: Int, earlier_line: Int)
 
 pub fn Pattern.new(take sheet: Sheet, creases: [Crease]) -> Pattern {
+  // Every junction that's found in the interior becomes a site.
+  claim if succeeds {
+    every junction in junctions_of(inner_creases(sheet, creases), sheet) {
+      if result.sheet.is_interior(junction.at) {
+        any site in result.sites { identical(site.at, junction.at) }
+      }
+    }
+  }
+
   for crease in creases {
     if not sheet.contains(crease.segment.from) or not sheet.contains(crease.segment.to) {
       fail CreaseError.outside(crease.line)
@@ -29,9 +38,9 @@ pub fn Pattern.new(take sheet: Sheet, creases: [Crease]) -> Pattern {
     if crease.segment.length() <= 3.0 * sheet.snap { fail CreaseError.too_short(crease.line) }
   }
 
-  inner = creases.filter(crease => not sheet.is_along_edge(crease.segment))
+  inner = inner_creases(sheet, creases)
   var sites = List<Site>()
-  for junction in find_junctions(inner.map(crease => crease.segment), sheet.snap) {
+  for junction in junctions_of(inner, sheet) {
     // This comes first because two creases may overlap all the way from edge to edge.
     arms = without_overlaps(arms_at(junction, inner, sheet.snap), sheet.snap)
     if not sheet.is_interior(junction.at) { continue }
@@ -40,6 +49,14 @@ pub fn Pattern.new(take sheet: Sheet, creases: [Crease]) -> Pattern {
   }
 
   Pattern { sheet, sites }
+}
+
+fn inner_creases(sheet: Sheet, creases: [Crease]) -> List<Crease> {
+  creases.filter(crease => not sheet.is_along_edge(crease.segment))
+}
+
+fn junctions_of(creases: [Crease], sheet: Sheet) -> List<Junction> {
+  find_junctions(creases.map(crease => crease.segment), sheet.snap)
 }
 
 // The part of a crease that leads away from a junction. A crease that passes through has two.
@@ -83,6 +100,21 @@ fn Arm.overlaps(self, other: Arm, snap: F64) -> Bool {
 
 // A crease that's drawn twice is one crease. The longer arm stays, as its direction is more exact.
 fn without_overlaps(arms: [Arm], snap: F64) -> List<Arm> {
+  // No arm is made up, and one is only dropped for an arm of the same fold that covers it.
+  claim if succeeds {
+    every other in result {
+      any arm in arms { identical(arm, other) }
+    }
+  }
+
+  claim if succeeds {
+    every arm in arms {
+      any other in result {
+        identical(other, arm) or (other.fold == arm.fold and other.overlaps(arm, snap))
+      }
+    }
+  }
+
   var kept = List<Arm>()
   for arm in arms.sorted_by(arm => -arm.length) {
     if kept.first_where(other => other.fold != arm.fold and other.overlaps(arm, snap))
@@ -96,7 +128,21 @@ fn without_overlaps(arms: [Arm], snap: F64) -> List<Arm> {
   kept
 }
 
+// How far it is counterclockwise from one arm to another. From an arm to itself is a whole turn.
+spec fn sweep(from: Arm, to: Arm) -> Degrees {
+  to.direction - from.direction + if to.direction > from.direction { 0 } else { 360 }
+}
+
 fn vertex_of(arms: [Arm]) -> Vertex {
+  // Going counterclockwise, each wedge has its arm's fold, and ends at the next arm.
+  spec in_order = arms.sorted_by(arm => arm.direction)
+
+  claim result.wedges.size == arms.size
+  claim every at, wedge in result.wedges {
+    wedge.fold == in_order[at].fold
+      and wedge.width == sweep(in_order[at], in_order[if at + 1 < arms.size { at + 1 } else { 0 }])
+  }
+
   ring = arms.sorted_by(arm => arm.direction)
   wedges = List.filled_by(ring.size, at => {
     next = if at + 1 < ring.size { ring[at + 1].direction } else { ring[0].direction + 360 }
