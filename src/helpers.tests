@@ -1,3 +1,4 @@
+import random
 import ./plane { Point, point }
 import ./wedge { Degrees, Fold, Wedge }
 
@@ -22,3 +23,51 @@ pub fn turned_and_rounded(spot: Point, degrees: F64) -> Point {
   turned = spot.rotate(point(degrees.to_radians().cos(), degrees.to_radians().sin()))
   turned.map(coordinate => (coordinate * 1e6).round() / 1e6)
 }
+
+// The final test as the spec words it, tried in every order.
+pub fn passes_in_some_order(ring: [Wedge], tolerance: Degrees) -> Bool {
+  if ring.size == 2 { return ring[0].fold == ring[1].fold }
+  for start in 0..ring.size {
+    turned = ring[start..] + ring[..start]
+    (before, middle, after) = (turned[0], turned[1], turned[2])
+    if middle.fold == after.fold or middle.width - tolerance > min(before.width, after.width) {
+      continue
+    }
+
+    merged = Wedge { fold: before.fold, width: before.width + after.width - middle.width }
+    if passes_in_some_order([merged] + turned[3..], tolerance) { return true }
+  }
+
+  false
+}
+
+// Makes vertices of 4 to 10 creases that meet the first three conditions at a tolerance of 0.01.
+// Many of their wedges are equal, until each is changed by up to `noise` thousandths of a degree.
+pub fn near_ties(seed: u64, count: Size, noise: Size = 8) -> List<List<Wedge>> {
+  var rng = random.new(seed)
+  List.filled_by(count, _ => {
+    half = 2 + rng.below(4)
+    (most, fewest) = if rng.below(2) == 0 {
+      (Fold.mountain, Fold.valley)
+    } else {
+      (:valley, :mountain)
+    }
+
+    var folds = List.filled(half + 1, most) + List.filled(half - 1, fewest)
+    rng.shuffle(edit folds)
+
+    var ring = folds.map(fold => Wedge { fold, width: Degrees(180 / half) })
+    for at in 0..ring.size {
+      shift = Degrees(7 * Int(rng.below(6) == 0)) + thousandths(rng.below(noise + 1))
+      ring[at].width -= shift
+      ring[(at + 2) % ring.size].width += shift
+    }
+
+    miss = thousandths(rng.below(noise + 1) - noise / 2)
+    ring[0].width += miss
+    ring[1].width -= miss
+    ring
+  })
+}
+
+fn thousandths(count: Int) -> Degrees { Degrees.units(count * 1_000_000) }
