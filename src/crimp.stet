@@ -35,6 +35,13 @@ pub spec fn crimps_to(ring: [Wedge], left: [Wedge], tolerance: Tolerance) -> Boo
   }
 }
 
+// True if some series of allowed crimps ends with two creases of the same type.
+pub spec fn passes_final_test(ring: [Wedge], tolerance: Tolerance) -> Bool {
+  any end: List<Wedge> {
+    crimps_to(ring, end, tolerance) and end.size == 2 and end[0].fold == end[1].fold
+  }
+}
+
 // How many more mountains there are than valleys.
 pub spec fn surplus(ring: [Wedge]) -> Int {
   ring.count(wedge => wedge.fold == :mountain) - ring.count(wedge => wedge.fold == :valley)

@@ -103,3 +103,17 @@ pub fn Folded.width(self, from: Size, crimps: Size) -> Degrees {
   gap = if end > from { 0 } else { @reaches[@wedges.size] }
   @reaches[from] + @reaches[end] + if end % 2 == 0 { gap } else { -gap }
 }
+
+// Three arcs in a row make one, whose width is the outer ones' sum minus the middle one.
+pub proof fn Folded.arcs_add_up(self, from: Int, first: Int, second: Int, third: Int) {
+  spec crimps = first + second + third + 1
+  spec middle = @end_of(from, first)
+  spec last = @end_of(middle, second)
+
+  require first >= 0, second >= 0, third >= 0, @is_arc(from, crimps)
+
+  claim @is_arc(middle, second) and @is_arc(last, third)
+  claim @end_of(from, crimps) == @end_of(last, third)
+  claim @width_of(from, crimps)
+    == @width_of(from, first) + @width_of(last, third) - @width_of(middle, second)
+}

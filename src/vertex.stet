@@ -1,5 +1,5 @@
 // The four conditions for one vertex to fold flat.
-import ./crimp { crimp_all, crimps_to, may_crimp, surplus }
+import ./crimp { crimp_all, crimps_to, may_crimp, passes_final_test, surplus }
 import ./wedge { Degrees, Tolerance, Wedge }
 
 // The wedges around a point inside the sheet, which fill one turn.
@@ -43,9 +43,7 @@ pub spec fn meets_every_condition(ring: [Wedge], tolerance: Tolerance) -> Bool {
   ring.size % 2 == 0
     and has_flat_angles(ring, tolerance)
     and counts_differ_by_two(ring)
-    and any end: List<Wedge> {
-      crimps_to(ring, end, tolerance) and end.size == 2 and end[0].fold == end[1].fold
-    }
+    and passes_final_test(ring, tolerance)
 }
 
 // True if the flaw, with the numbers in it, describes a condition that the ring breaks.
