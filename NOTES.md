@@ -25,5 +25,5 @@
 - A pattern with no interior vertex is locally foldable.
 - Failing vertices are listed in order of x and then y. Of an invalid pattern's mistakes, only one
   is reported.
-- The final test takes the wedge that's narrowest compared with its neighbors, and doesn't go back to
-  try another. That can only matter where wedges differ by about the tolerance.
+- A vertex passes the final test if any order of its steps does. If none does, the reason describes
+  what's left after always taking the wedge that's narrowest compared with its neighbors.

@@ -47,6 +47,10 @@ pub spec fn surplus(ring: [Wedge]) -> Int {
   ring.count(wedge => wedge.fold == :mountain) - ring.count(wedge => wedge.fold == :valley)
 }
 
+// With the tolerance, a merged wedge's width can be negative. This total still never grows, which
+// is why nothing overflows.
+pub spec fn bulk(ring: [Wedge]) -> Degrees { ring.sum(wedge => max(wedge.width, -wedge.width)) }
+
 fn index_before(size: Size, at: Size) -> Int {
   if at == 0 { size - 1 } else { at - 1 }
 }
@@ -59,6 +63,8 @@ fn index_after(size: Size, at: Size) -> Int {
 // tolerance is only made when no exact one is left.
 fn choose_crimp(ring: [Wedge], tolerance: Tolerance) -> Size? {
   require ring.size > 2
+  proved require bulk(ring) <= 360
+  claim never panics
   claim if result is some(at) { may_crimp(ring, at, tolerance) }
   claim if result is none {
     every at in 0..ring.size { not may_crimp(ring, at, tolerance) }
@@ -84,28 +90,44 @@ fn choose_crimp(ring: [Wedge], tolerance: Tolerance) -> Size? {
 
 fn crimp(ring: [Wedge], at: Size) -> List<Wedge> {
   require ring.size > 2, at < ring.size
-  claim is_crimp(ring, at, result)
+  proved require bulk(ring) <= 360
+  claim never panics
+  claim is_crimp(ring, at, result) and bulk(result) <= 360
   claim if ring[at].fold != ring[index_after(ring.size, at)].fold {
     surplus(result) == surplus(ring)
   }
 
   start = index_before(ring.size, at)
   turned = ring[start..] + ring[..start]
+  proof totals_add_up(ring[..start], ring[start..], ring)
+  proof totals_add_up(ring[start..], ring[..start], turned)
+  proof totals_add_up(turned[..3], turned[3..], turned)
+  prove turned[1] == ring[at] and turned[2] == ring[index_after(ring.size, at)]
+  prove turned[..3] == [turned[0], turned[1], turned[2]]
   width = turned[0].width + turned[2].width - turned[1].width
   [Wedge { fold: turned[0].fold, width }] + turned[3..]
 }
 
+proof fn totals_add_up(front: [Wedge], back: [Wedge], whole: [Wedge]) {
+  require whole == front + back
+  claim surplus(whole) == surplus(front) + surplus(back)
+  claim bulk(whole) == bulk(front) + bulk(back) and bulk(back) >= 0
+}
+
 // Crimps until two creases are left or no wedge may be crimped, and returns what's left.
 pub fn crimp_all(ring: [Wedge], tolerance: Tolerance) -> List<Wedge> {
+  proved require bulk(ring) <= 360
   claim crimps_to(ring, result, tolerance)
   claim every at in 0..result.size { not may_crimp(result, at, tolerance) }
   claim surplus(result) == surplus(ring)
   claim terminates
+  claim never panics
 
   var left = copy ring
   while left.size > 2 {
     // Each step is an allowed crimp, which removes one mountain and one valley.
     invariant crimps_to(ring, left, tolerance) and surplus(left) == surplus(ring)
+    invariant bulk(left) <= 360
 
     at = choose_crimp(left, tolerance) else break
     left = crimp(left, at)

@@ -17,6 +17,8 @@ pub type Folded { pub readonly wedges: List<Wedge>, pub readonly reaches: List<R
 // The wedges have to fit in one turn.
 pub fn Folded.new(wedges: [Wedge]) -> Folded {
   require wedges.size % 2 == 0
+  proved require wedges.all(wedge => wedge.width > 0), wedges.sum(wedge => wedge.width) <= 360
+  claim never panics
   claim result.wedges == wedges
 
   var reaches: List<Reach> = [0]
@@ -24,6 +26,9 @@ pub fn Folded.new(wedges: [Wedge]) -> Folded {
     invariant reaches.size == at + 1 and reaches[0] == 0
     invariant every done in 0..at { wedges[done].width == reaches[done] + reaches[done + 1] }
 
+    invariant reaches[at].abs() <= wedges[..at].sum(done => done.width)
+
+    prove wedges[..at + 1].sum(done => done.width) <= 360
     reaches.push(wedge.width - reaches[at])
   }
 

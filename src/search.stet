@@ -1,5 +1,8 @@
 // Tries the final test's steps in every order. Crimps inside an arc don't affect those outside it,
 // so each arc is settled just once, from the shorter ones. At worst that takes cubic time.
+import ./arcs_to_crimps { rings_that_end_well_pass }
+import ./crimp { passes_final_test }
+import ./crimps_to_arcs { passing_rings_end_well }
 import ./folded { Folded }
 import ./wedge { Degrees, Tolerance }
 
@@ -152,7 +155,10 @@ fn next_starts(ring: Folded, merged: [Starts], pairs: [Leads], tolerance: Tolera
 // True if some order of crimps ends with two creases of the same type.
 pub fn some_order_passes(ring: Folded, tolerance: Tolerance) -> Bool {
   require ring.wedges.size > 0
-  claim result == ring.can_end_well(tolerance)
+  claim result == passes_final_test(ring.wedges, tolerance)
+
+  proof passing_rings_end_well(ring, tolerance)
+  proof rings_that_end_well_pass(ring, tolerance)
 
   total = ring.wedges.size / 2 - 1
   var merged = List<Starts>(), pairs = List<Leads>()

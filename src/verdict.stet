@@ -13,13 +13,13 @@ pub type Verdict = locally_foldable_sheet_unproven | not_foldable(failures: List
 spec fn names(failure: Failure, site: Site, tolerance: Tolerance) -> Bool {
   identical(failure.at, site.at)
     and failure.lines == site.lines
+    and not meets_every_condition(site.vertex.wedges, tolerance)
     and is_true_of(failure.flaw, site.vertex.wedges, tolerance)
 }
 
 pub fn check(pattern: Pattern, tolerance: Tolerance = default_tolerance) -> Verdict {
-  claim if result is :locally_foldable_sheet_unproven {
-    every site in pattern.sites { meets_every_condition(site.vertex.wedges, tolerance) }
-  }
+  claim (result is :locally_foldable_sheet_unproven)
+    == every site in pattern.sites { meets_every_condition(site.vertex.wedges, tolerance) }
 
   claim if result is :not_foldable(failures) {
     not failures.is_empty()

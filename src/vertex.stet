@@ -1,5 +1,7 @@
 // The four conditions for one vertex to fold flat.
 import ./crimp { crimp_all, crimps_to, may_crimp, passes_final_test, surplus }
+import ./folded { Folded }
+import ./search { some_order_passes }
 import ./wedge { Degrees, Tolerance, Wedge }
 
 // The wedges around a point inside the sheet, which fill one turn.
@@ -23,7 +25,7 @@ pub type Flaw =
   | odd_count(creases: Int)
   | alternate_angles(sum: Degrees)  // The other wedges add up to 360 minus this.
   | fold_counts(mountains: Int, valleys: Int)
-  | stuck(left: List<Wedge>)  // These are the wedges that the final test couldn't get past.
+  | stuck(left: List<Wedge>)  // No order of steps finishes, and one of them leaves these wedges.
 
 // The first, third, fifth and later wedges, added up.
 spec fn every_other(ring: [Wedge]) -> Degrees {
@@ -54,7 +56,8 @@ pub spec fn is_true_of(flaw: Flaw, ring: [Wedge], tolerance: Tolerance) -> Bool 
     :fold_counts(mountains, valleys) => mountains + valleys == ring.size
       and mountains - valleys == surplus(ring)
       and not counts_differ_by_two(ring)
-    :stuck(left) => crimps_to(ring, left, tolerance)
+    :stuck(left) => not passes_final_test(ring, tolerance)
+      and crimps_to(ring, left, tolerance)
       and left.size > 2
       and every at in 0..left.size { not may_crimp(left, at, tolerance) }
   }
@@ -91,10 +94,15 @@ pub proof fn impossible_vertices_fail(vertex: Vertex, tolerance: Tolerance) {
 }
 
 fn alternate_sum(ring: [Wedge]) -> Degrees {
+  proved require ring.all(wedge => wedge.width > 0), ring.sum(wedge => wedge.width) <= 360
   claim result == every_other(ring)
+  claim never panics
 
   var sum: Degrees = 0
   for at, wedge in ring {
+    invariant sum == every_other(ring[..at]) and 0 <= sum <= ring[..at].sum(done => done.width)
+
+    prove ring[..at + 1].sum(done => done.width) <= 360
     if at % 2 == 0 { sum += wedge.width }
   }
 
@@ -103,9 +111,10 @@ fn alternate_sum(ring: [Wedge]) -> Degrees {
 
 // Returns the first condition that the vertex breaks, in the spec's order, or none if it passes.
 pub fn Vertex.flaw(self, tolerance: Tolerance) -> Flaw? {
-  claim if result is none { meets_every_condition(@wedges, tolerance) }
+  claim (result is none) == meets_every_condition(@wedges, tolerance)
   claim if result is some(flaw) { is_true_of(flaw, @wedges, tolerance) }
   claim terminates
+  claim never panics
 
   if @wedges.size % 2 != 0 { return :odd_count(@wedges.size) }
 
@@ -118,5 +127,8 @@ pub fn Vertex.flaw(self, tolerance: Tolerance) -> Flaw? {
 
   // A crimp removes one crease of each kind, so if just two are left, they're of the same kind.
   left = crimp_all(@wedges, tolerance)
-  if left.size > 2 { :stuck(left) } else { none }
+  if left.size <= 2 { return none }
+
+  // Where wedges differ by about the tolerance, another order of crimps may get further.
+  if some_order_passes(Folded(@wedges), tolerance) { none } else { :stuck(left) }
 }

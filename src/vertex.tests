@@ -1,4 +1,5 @@
-import ./helpers { ring_of }
+import ./crimp { crimp_all }
+import ./helpers { near_ties, passes_in_some_order, ring_of }
 
 fn flaw_of(text: Str, tolerance: Tolerance = 0.01) -> Flaw? {
   (Vertex.of(ring_of(text)) else panic("the wedges fill one turn")).flaw(tolerance)
@@ -30,4 +31,23 @@ test "alternate angles may miss 180 by the tolerance, and no more" {
   expect flaw_of("M180.010000001 M179.989999999") == :alternate_angles(180.010000001)
   expect flaw_of("M179.989999999 M180.010000001") == :alternate_angles(179.989999999)
   expect flaw_of("M181 M179", tolerance: 1) is none
+}
+
+test "a vertex passes if the narrowest wedges lead to a dead end, and another order doesn't" {
+  text = "M67.496 M45 M22.501 V44.999 V45.004 M44.993 M45 V45.007"
+  expect crimp_all(ring_of(text), 0.01).size == 4
+  expect flaw_of(text) is none
+}
+
+test "where wedges differ by about the tolerance, a vertex passes just if some order does" {
+  var stuck = 0, rescued = 0
+  for ring in near_ties(1, count: 5000) {
+    expected = passes_in_some_order(ring, 0.01)
+    vertex = Vertex.of(ring) else panic("the wedges fill one turn")
+    expect (vertex.flaw(0.01) is none) == expected
+    stuck += Int(not expected)
+    rescued += Int(expected and crimp_all(ring, 0.01).size > 2)
+  }
+
+  expect stuck > 100 and rescued > 10
 }
