@@ -137,29 +137,13 @@ proof fn open_arc(ring: Folded, from: Int, crimps: Int, rest: [Wedge], tolerance
 
   prove every first in 0..crimps {
     every second in 0..crimps - first {
-      if merge_as_three(ring, from, first, second, crimps - 1 - first - second, tolerance) {
+      if ring.merge_as_three(from, first, second, crimps - 1 - first - second, tolerance) {
         passes_final_test(rest + wedges_of(ring, from, crimps), tolerance)
       }
     }
   } by {
     open_three(ring, from, first, second, crimps - 1 - first - second, rest, tolerance)
   }
-}
-
-spec fn merge_as_three(
-  ring: Folded,
-  from: Int,
-  first: Int,
-  second: Int,
-  third: Int,
-  tolerance: Tolerance,
-) -> Bool {
-  middle = ring.end_of(from, first)
-  ring.merges(from, first, tolerance)
-    and ring.merges(middle, second, tolerance)
-    and ring.merges(ring.end_of(middle, second), third, tolerance)
-    and ring.may_lead(middle, second, third, tolerance)
-    and ring.width_of(middle, second) <= ring.width_of(from, first) + tolerance
 }
 
 proof fn open_three(
@@ -173,7 +157,7 @@ proof fn open_three(
 ) {
   spec crimps = first + second + third + 1
 
-  require merge_as_three(ring, from, first, second, third, tolerance)
+  require ring.merge_as_three(from, first, second, third, tolerance)
   require 2 * crimps + rest.size < ring.wedges.size
   require passes_final_test(merged(ring, from, crimps) + rest, tolerance)
   decreases (crimps, 0)

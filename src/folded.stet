@@ -71,6 +71,23 @@ pub spec fn Folded.merges(self, from: Int, crimps: Int, tolerance: Tolerance) ->
   }
 }
 
+// One case of `merges`, for proofs to name.
+pub spec fn Folded.merge_as_three(
+  self,
+  from: Int,
+  first: Int,
+  second: Int,
+  third: Int,
+  tolerance: Tolerance,
+) -> Bool {
+  middle = @end_of(from, first)
+  @merges(from, first, tolerance)
+    and @merges(middle, second, tolerance)
+    and @merges(@end_of(middle, second), third, tolerance)
+    and @may_lead(middle, second, third, tolerance)
+    and @width_of(middle, second) <= @width_of(from, first) + tolerance
+}
+
 // True if a merged arc may be crimped, as far as its folds and the arc after it go.
 pub spec fn Folded.may_lead(self, from: Int, crimps: Int, next: Int, tolerance: Tolerance) -> Bool {
   @is_arc(from, crimps)

@@ -1,6 +1,8 @@
 // The four conditions for one vertex to fold flat.
 import ./crimp { crimp_all, crimps_to, may_crimp, passes_final_test, surplus }
+import ./crimps_to_arcs { passing_rings_end_well }
 import ./folded { Folded }
+import ./pocket { has_pocket }
 import ./search { some_order_passes }
 import ./wedge { Degrees, Tolerance, Wedge }
 
@@ -130,5 +132,11 @@ pub fn Vertex.flaw(self, tolerance: Tolerance) -> Flaw? {
   if left.size <= 2 { return none }
 
   // Where wedges differ by about the tolerance, another order of crimps may get further.
-  if some_order_passes(Folded(@wedges), tolerance) { none } else { :stuck(left) }
+  folded = Folded(@wedges)
+  proof passing_rings_end_well(folded, tolerance)
+  if has_pocket(folded, tolerance) or not some_order_passes(folded, tolerance) {
+    return :stuck(left)
+  }
+
+  none
 }

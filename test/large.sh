@@ -25,15 +25,28 @@ code=0
 test "$code" = 1
 test "$(grep -c "^vertex .* don't differ by two$" out)" = 89401
 
-# One vertex with 2,000 creases at equal angles.
-awk 'BEGIN {
-  n = 2000
-  print "sheet -1,-1 1,-1 1,1 -1,1"
-  for (i = 0; i < n; i++) {
-    x = cos(8 * atan2(1, 1) * i / n); y = sin(8 * atan2(1, 1) * i / n)
-    reach = sqrt(x * x > y * y ? x * x : y * y)
-    printf "%s 0,0 %.9f,%.9f\n", (i <= n / 2 ? "mountain" : "valley"), x / reach, y / reach
-  }
-}' > fan
+# One vertex with 2,000 creases at equal angles. Two mountains lie around its second wedge, which
+# gives the share $1 of its width to the fourth. The other creases are marked by the rule in $2.
+fan() {
+  awk -v share="$1" 'BEGIN {
+    n = 2000
+    print "sheet -1,-1 1,-1 1,1 -1,1"
+    for (i = 0; i < n; i++) {
+      angle = 8 * atan2(1, 1) * (i == 2 || i == 3 ? i - share : i) / n
+      x = cos(angle); y = sin(angle)
+      reach = sqrt(x * x > y * y ? x * x : y * y)
+      printf "%s 0,0 %.9f,%.9f\n", ('"$2"' ? "mountain" : "valley"), x / reach, y / reach
+    }
+  }' > fan
+}
+
+fan 0 'i <= n / 2'
 "$PROGRAM" fan > out
 grep -qF 'Locally foldable (1 interior vertex, none failing)' out
+
+# Nearly every crease of this one can be crimped, in a vast number of orders that all get stuck.
+fan 0.5 'i == 1 || i % 2 == 0'
+code=0
+"$PROGRAM" fan > out || code=$?
+test "$code" = 1
+grep -qF 'with 4 creases left: the narrowest (0.09 degrees) lies between two mountains' out
