@@ -5,6 +5,9 @@
   meets nothing. Paper can't fold there, so it's judged as a vertex with one crease, and fails.
 - **Does the tolerance apply to "no wider than either neighbor"?** It does here, or rounding would
   decide between wedges that were drawn equal.
+- **May the default tolerance depend on the vertex?** Rules 1 and 2 pull apart where creases are
+  short, since rounding their ends can turn them by more than 0.01 degrees. So the default grows
+  there, as README.md says, and a real mistake that small passes too. `--tolerance` never grows.
 
 ## Rules that must always hold
 1. A vertex that breaks any of the four conditions never passes.

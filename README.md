@@ -39,7 +39,12 @@ vertex fails, 2 for bad input and 3 if the output was lost.
   since vertices are found wherever they end, touch or cross.
 - Points within 1/100,000 of the sheet's size of each other, of a crease or of the edge are taken to
   be on it. So on a sheet that's 1 across, write at least six decimal places.
-- Angles count as equal within 0.01 degrees. `--tolerance DEGREES` takes from 0.000001 to 1.
+- Angles count as equal within 0.01 degrees. Rounding can turn short creases by more than that, so
+  their vertex is allowed more, up to 1 degree. With six places, that starts where four creases are
+  about 1/20 of the sheet's size, and covers them down to 1/1,500. A crease counts as rounded at the
+  last decimal place that any of its coordinates uses, and by no more than a millionth of the sheet's
+  size. So write its coordinates to the same place, and write more places for a stricter check.
+- `--tolerance DEGREES` sets one tolerance for every vertex, from 0.000001 to 1.
 
 ## The library
 

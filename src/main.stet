@@ -5,7 +5,7 @@ import system
 import ./format { parse }
 import ./report { report }
 import ./verdict { check }
-import ./wedge { Tolerance, default_tolerance }
+import ./wedge { Tolerance }
 
 // Checks whether each interior vertex of a crease pattern can fold flat. Even if they all can, the
 // whole sheet is unproven. Reads standard input if there's no FILE.
@@ -14,7 +14,7 @@ import ./wedge { Tolerance, default_tolerance }
 // "mountain X,Y X,Y" or "valley X,Y X,Y" for each crease.
 data Options {
   file: cli.FileOrDash?,
-  tolerance: Tolerance = default_tolerance,  // how far apart equal angles may be
+  tolerance: Tolerance?,  // how far apart equal angles may be (0.01, or more for short creases)
 }
 
 Options is cli.Cli { file as "FILE", tolerance as "--tolerance DEGREES" }

@@ -1,15 +1,16 @@
 // Turns the creases on a sheet into the vertices that have to be judged.
 import ./junctions { Junction, find_junctions }
 import ./plane { Point, Segment, distance }
+import ./rounding { possible_turn, tolerance_for }
 import ./sheet { Sheet }
 import ./vertex { Vertex }
-import ./wedge { Degrees, Fold, Wedge }
+import ./wedge { Degrees, Fold, Tolerance, Wedge }
 
 // `line` names the crease in failures. For a pattern that's read from text, it's the line number.
 pub data Crease { line: Int, fold: Fold, segment: Segment }
 
-// A vertex, with where it is and the creases that reach it.
-pub data Site { at: Point, lines: List<Int>, vertex: Vertex }
+// A vertex, with where it is, the creases that reach it, and a tolerance for their rounding.
+pub data Site { at: Point, lines: List<Int>, vertex: Vertex, tolerance: Tolerance }
 
 pub type Pattern { pub readonly sheet: Sheet, pub readonly sites: List<Site> }
   claim every site in @sites { @sheet.is_interior(site.at) }
@@ -42,10 +43,11 @@ pub fn Pattern.new(take sheet: Sheet, creases: [Crease]) -> Pattern {
   var sites = List<Site>()
   for junction in junctions_of(inner, sheet) {
     // This comes first because two creases may overlap all the way from edge to edge.
-    arms = without_overlaps(arms_at(junction, inner, sheet.snap), sheet.snap)
+    arms = without_overlaps(arms_at(junction, inner, sheet), sheet.snap)
     if not sheet.is_interior(junction.at) { continue }
     lines = junction.members.map(index => inner[index].line)
-    sites.push(Site { at: junction.at, lines, vertex: vertex_of(arms) })
+    tolerance = tolerance_for(arms.map(arm => arm.possible_turn))
+    sites.push(Site { at: junction.at, lines, vertex: vertex_of(arms), tolerance })
   }
 
   Pattern { sheet, sites }
@@ -60,22 +62,29 @@ fn junctions_of(creases: [Crease], sheet: Sheet) -> List<Junction> {
 }
 
 // The part of a crease that leads away from a junction. A crease that passes through has two.
-data Arm { line: Int, fold: Fold, direction: Degrees, length: F64 }
+data Arm { line: Int, fold: Fold, direction: Degrees, length: F64, possible_turn: F64 }
 
-fn arms_at(junction: Junction, creases: [Crease], snap: F64) -> List<Arm> {
+fn arms_at(junction: Junction, creases: [Crease], sheet: Sheet) -> List<Arm> {
   var arms = List<Arm>()
   for index in junction.members {
     crease = creases[index]
 
     // The direction comes from the whole crease, so that snapping never bends it.
     forward = direction_of(crease.segment)
+    turn = possible_turn(crease.segment, sheet.coarsest_rounding())
     for (end, direction) in [
       (crease.segment.to, forward),
       (crease.segment.from, (forward + 180) % 360),
     ] {
       length = distance(junction.at, end)
-      if length > snap {
-        arms.push(Arm { line: crease.line, fold: crease.fold, direction, length })
+      if length > sheet.snap {
+        arms.push(Arm {
+          line: crease.line,
+          fold: crease.fold,
+          direction,
+          length,
+          possible_turn: turn,
+        })
       }
     }
   }

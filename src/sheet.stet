@@ -8,6 +8,10 @@ const min_size = 0.01
 // The snap distance as a share of the sheet's size. It's 1.5 microns on a 15 cm square.
 const snap_share = 0.00001
 
+// The coarsest rounding of coordinates that's allowed for, as a share of the snap distance. It's
+// six decimal places on a sheet that's 1 across.
+const rounding_share = 0.1
+
 // A convex polygon.
 pub type Sheet {
   sides: List<Segment>,  // These run counterclockwise, so the paper is on their left.
@@ -72,6 +76,8 @@ fn sides_through(corners: [Point], snap: F64) -> List<Segment> {
 
   sides
 }
+
+pub fn Sheet.coarsest_rounding(self) -> F64 { @snap * rounding_share }
 
 // True if the point is inside the sheet or on its edge.
 pub fn Sheet.contains(self, point: Point) -> Bool {

@@ -6,7 +6,7 @@ const map_fold: [u8] = embed "../patterns/map-fold.txt"
 const fish_base: [u8] = embed "../patterns/fish-base.txt"
 const mistakes: [u8] = embed "../patterns/mistakes.txt"
 
-fn failures_of(pattern: Pattern, tolerance: Tolerance = default_tolerance) -> List<Failure> {
+fn failures_of(pattern: Pattern, tolerance: Tolerance? = none) -> List<Failure> {
   if check(pattern, tolerance) is :not_foldable(failures) { failures } else { [] }
 }
 

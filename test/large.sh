@@ -15,6 +15,25 @@ BEGIN {
 "$PROGRAM" miura > out
 grep -qF 'Locally foldable (89,401 interior vertices, none failing)' out
 
+# The same fold on 128 by 128 cells of a sheet that's 1 across, turned by 17 degrees and written to
+# six places. Rounding takes three of its vertices past 0.01 degrees.
+awk 'function spot(x, y) { return sprintf("%.6f,%.6f", (x * c - y * s) / n, (x * s + y * c) / n) }
+function corner(column, row) { return spot(column + (column % n && row % 2 ? 0.3 : 0), row) }
+BEGIN {
+  n = 128; c = cos(17 * atan2(1, 1) / 45); s = sin(17 * atan2(1, 1) / 45)
+  print "sheet", spot(0, 0), spot(n, 0), spot(n, n), spot(0, n)
+  for (row = 0; row < n; row++) for (column = 0; column < n; column++) {
+    print (column % 2 ? "valley" : "mountain"), corner(column, row), corner(column, row + 1)
+    print ((row + column) % 2 ? "mountain" : "valley"), corner(column, row), corner(column + 1, row)
+  }
+}' > rounded
+"$PROGRAM" rounded > out
+grep -qF 'Locally foldable (16,129 interior vertices, none failing)' out
+code=0
+"$PROGRAM" rounded --tolerance 0.01 > out || code=$?
+test "$code" = 1
+grep -qF 'Cannot fold flat (16,129 interior vertices, 3 failing)' out
+
 # Creases from edge to edge, whose vertices are all crossings, and all fail.
 awk 'BEGIN {
   print "sheet 0,0 300,0 300,300 0,300"
