@@ -2,6 +2,7 @@
 import ./crimp { crimp_all, crimps_to, may_crimp, passes_final_test, surplus }
 import ./crimps_to_arcs { passing_rings_end_well }
 import ./folded { Folded }
+import ./nudged { is_nudged, nudged_rings_pass, total_change }
 import ./pocket { has_pocket }
 import ./search { some_order_passes }
 import ./wedge { Degrees, Tolerance, Wedge }
@@ -93,6 +94,34 @@ pub proof fn impossible_vertices_fail(vertex: Vertex, tolerance: Tolerance) {
   }
 
   wedge_fits_its_sum(vertex.wedges)
+}
+
+proof fn nudges_move_totals_little(ring: [Wedge], moved: [Wedge]) {
+  require ring.size == moved.size, every at in 0..ring.size { moved[at].fold == ring[at].fold }
+  decreases ring.size
+  claim surplus(moved) == surplus(ring)
+  claim -total_change(ring, moved)
+    <= every_other(moved) - every_other(ring)
+    <= total_change(ring, moved)
+
+  if not ring.is_empty() {
+    nudges_move_totals_little(ring[..ring.size - 1], moved[..ring.size - 1])
+  }
+}
+
+// Rounding never fails a good vertex, as long as the tolerance has room for the total change.
+pub proof fn rounded_vertices_pass(
+  exact: Vertex,
+  rounded: Vertex,
+  tight: Tolerance,
+  loose: Tolerance,
+) {
+  require meets_every_condition(exact.wedges, tight)
+  require is_nudged(exact.wedges, rounded.wedges, loose - tight)
+  claim rounded.flaw(loose) is none
+
+  nudges_move_totals_little(exact.wedges, rounded.wedges)
+  nudged_rings_pass(exact.wedges, rounded.wedges, tight, loose)
 }
 
 fn alternate_sum(ring: [Wedge]) -> Degrees {
