@@ -1,10 +1,18 @@
 // Puts a verdict into words.
+import ./crimp { may_crimp }
 import ./verdict { Failure, Verdict }
 import ./vertex { Flaw }
-import ./wedge { Degrees }
+import ./wedge { Degrees, Tolerance, Wedge }
 
 // A line for each failing vertex, and then a line that sums up. `judged` counts interior vertices.
 pub fn report(verdict: Verdict, judged: Size) -> Text {
+  // A pass always ends with the warning, and nothing else starts the way that a pass does.
+  claim if verdict is :locally_foldable_sheet_unproven {
+    result.ends_with("The whole sheet is unproven: distant layers might still collide.\n")
+  }
+
+  claim result.starts_with("Locally foldable") == (verdict is :locally_foldable_sheet_unproven)
+
   vertices = judged.with_noun("interior vertex", "interior vertices")
   match verdict {
     :locally_foldable_sheet_unproven => "Locally foldable ({vertices}, none failing). "
@@ -29,12 +37,24 @@ pub fn reason(flaw: Flaw) -> Text {
     :fold_counts(mountains, valleys) =>
       "mountains ({mountains}) and valleys ({valleys}) don't differ by two"
     :stuck(left) => {
-      // It's no wider than its neighbors, so it can only have stayed because its folds are alike.
-      narrowest = left.min_by(wedge => wedge.width) else panic("a stuck vertex has wedges left")
+      narrowest = left[narrowest_of(left)]
       "no wedge can be folded away with {left.size} creases left: the narrowest "
         + "({angle(narrowest.width)} degrees) lies between two {narrowest.fold.name}s"
     }
   }
+}
+
+fn narrowest_of(left: [Wedge]) -> Size {
+  claim every wedge in left { left[result].width <= wedge.width }
+
+  // It's no wider than its neighbors, so it can only have stayed because its folds are alike.
+  claim every tolerance: Tolerance {
+    if left.size > 2 and not may_crimp(left, result, tolerance) {
+      left[result].fold == left[if result + 1 < left.size { result + 1 } else { 0 }].fold
+    }
+  }
+
+  left.find_min_by(wedge => wedge.width) else panic("a stuck vertex has wedges left")
 }
 
 // Six places are enough to show any difference that's beyond the smallest tolerance.
