@@ -53,3 +53,42 @@ test "the junctions are those of exact geometry, even after turning and rounding
     expect found.any(junction => junction.members == members and distance(junction.at, at) < 0.001)
   }
 }
+
+test "two separate pieces of one line don't cross, though a float's rounding says so" {
+  var seeming = 0
+  for step in 1..2000 {
+    along = point(F64(step).cos(), F64(step).sin())
+    first = Segment { from: along.scale(0.1), to: along.scale(1.3) }
+    second = Segment { from: along.scale(2.7), to: along.scale(3.9) }
+    seeming += Int(first.crossing(second) is not none)
+    expect find_junctions([first, second], snap).size == 4
+  }
+
+  expect seeming > 0
+}
+
+// The ends are in two clusters, on a lattice whose step is 0.45 of the snap distance.
+test "among ends that nearly meet, no end or crossing is overlooked" (lines: List<Line>) {
+  segments = lines.map(line => Segment {
+    from: point(F64(line.x), F64(line.y)).scale(0.45 * snap),
+    to: point(F64(line.to_x), F64(line.to_y)).scale(0.45 * snap) + point(10.0 * snap, 0.0),
+  })
+
+  found = find_junctions(segments, snap)
+  for index, segment in segments {
+    expect [segment.from, segment.to].all(end => found.any(near => distance(near.at, end) <= snap))
+    for junction in found {
+      expect junction.members.has(index) == (segment.distance_to(junction.at) <= snap)
+    }
+
+    for other, crossed in segments {
+      if segment.crossing(crossed) is none { continue }
+      expect found.any(junction => junction.members.has(index) and junction.members.has(other))
+    }
+  }
+}
+
+test "the order of the segments doesn't choose among ends that are in the same place" {
+  segments = segments_of(each("0,0 4,0  0.00005,0 0,4", "0.00005,0 0,4  0,0 4,0"))
+  expect find_junctions(segments, snap)[0] == Junction { at: point(0.0, 0.0), members: [0, 1] }
+}

@@ -52,9 +52,19 @@ test "a narrow wedge isn't an overlap" {
   expect rings_of(["M 5,5 10,5", "V 5,5 10,5.001"])[0].size == 2
 }
 
+test "creases overlap just if the shorter stays within the snap distance of the longer" {
+  expect pattern_of(["M 5,5 10,5", "V 5,5 6,5.00009"]) fails :opposite_overlap(2, 1)
+  expect rings_of(["M 5,5 10,5", "V 5,5 6,5.00011"])[0].size == 2
+}
+
+test "the stub of a crease that overshoots a junction doesn't overlap its neighbors" {
+  expect rings_of(["M 0,5 5.00015,5", "V 5,5 10,7"])[0].size == 3
+}
+
 test "a crease has to be on the sheet, and have some length" {
   expect pattern_of(["M 0,0 1,1", each("V 5,5 5,11", "V -1e308,5 5,5")]) fails :outside(2)
-  expect pattern_of([each("V 5,5 5,5", "V 5,5 5,5.0002")]) fails :too_short(1)
+  expect pattern_of([each("V 5,5 5,5", "V 5,5 5,5.0002", "V 5,5 5,5.00029")]) fails :too_short(1)
+  expect rings_of(["V 5,5 5,5.00031"]) == [ring_of("V360"), ring_of("V360")]
 }
 
 // Each step is 0.4 of the snap distance, so these ends are too close together to tell apart well.

@@ -17,6 +17,11 @@ test "a segment is along the edge only if both ends are on the same side" {
   sheet = Sheet(points_of("0,0 10,0 10,10 0,10"))
   expect sheet.is_along_edge(Segment { from: point(2.0, 0.0), to: point(10.0, 0.0) })
   expect not sheet.is_along_edge(Segment { from: point(2.0, 0.0), to: point(10.0, 1.0) })
+
+  near = point(2.0, each(0.00009, -0.00009))
+  expect sheet.is_along_edge(Segment { from: near, to: near + point(5.0, 0.0) })
+  expect not sheet.is_along_edge(Segment { from: near, to: point(7.0, 0.00011) })
+  expect not sheet.is_along_edge(Segment { from: point(7.0, 0.00011), to: near })
 }
 
 test "an outline that isn't a sheet is refused" {
@@ -29,6 +34,10 @@ test "an outline that isn't a sheet is refused" {
   dart = "0,0 4,0 1,1 0,4"
   star = "0,10 6,-8 -9,3 9,3 -6,-8"
   expect Sheet(points_of(each(line, bow_tie, dart, star))) fails :not_convex
+
+  // A dent is only allowed if it leaves every corner within the snap distance of every side's line.
+  expect Sheet(points_of("0,0 5,0.00004 10,0 10,10 0,10")) succeeds
+  expect Sheet(points_of("0,0 5,0.00006 10,0 10,10 0,10")) fails :not_convex
 }
 
 test "a sharp corner doesn't reach beyond its tip" {
