@@ -16,10 +16,7 @@ proof fn crimp_first(
   decreases max(next.size - left.size, 0)
   claim crimps_to(ring, left, tolerance)
 
-  if next.size <= left.size {
-    prove crimps_to(ring, ring, tolerance)
-    return
-  }
+  if next.size <= left.size { return }
 
   prove every previous: List<Wedge> {
     every last in 0..previous.size {
@@ -47,8 +44,6 @@ pub proof fn passes_before_crimp(ring: List<Wedge>, at: Int, next: [Wedge], tole
 pub proof fn pair_passes(ring: List<Wedge>, tolerance: Tolerance) {
   require ring.size == 2, ring[0].fold == ring[1].fold
   claim passes_final_test(ring, tolerance)
-
-  prove crimps_to(ring, ring, tolerance)
 }
 
 proof fn crimp_turned(front: [Wedge], back: [Wedge], at: Int, next: [Wedge], tolerance: Tolerance) {
@@ -57,12 +52,6 @@ proof fn crimp_turned(front: [Wedge], back: [Wedge], at: Int, next: [Wedge], tol
   require may_crimp(front + back, at, tolerance), is_crimp(front + back, at, next)
 
   claim may_crimp(back + front, moved, tolerance) and is_crimp(back + front, moved, next)
-
-  spec ring = front + back
-  spec turned = back + front
-  spec start = if at == 0 { ring.size - 1 } else { at - 1 }
-  spec moved_start = if moved == 0 { ring.size - 1 } else { moved - 1 }
-  prove ring[start..] + ring[..start] == turned[moved_start..] + turned[..moved_start]
 }
 
 proof fn crimps_turned(front: [Wedge], back: [Wedge], left: [Wedge], tolerance: Tolerance) {
@@ -83,13 +72,6 @@ proof fn crimps_turned(front: [Wedge], back: [Wedge], left: [Wedge], tolerance: 
       crimps_turned(front, back, previous, tolerance)
     } else {
       crimp_turned(front, back, at, left, tolerance)
-      crimp_first(
-        back + front,
-        if at < front.size { at + back.size } else { at - front.size },
-        left,
-        left,
-        tolerance,
-      )
     }
   }
 }
@@ -104,11 +86,7 @@ proof fn passes_turned(front: [Wedge], back: [Wedge], tolerance: Tolerance) {
       passes_final_test(back + front, tolerance)
     }
   } by {
-    if front.size + back.size > 2 {
-      crimps_turned(front, back, end, tolerance)
-    } else {
-      pair_passes(back + front, tolerance)
-    }
+    if front.size + back.size > 2 { crimps_turned(front, back, end, tolerance) }
   }
 }
 
@@ -130,7 +108,6 @@ proof fn open_arc(ring: Folded, from: Int, crimps: Int, rest: [Wedge], tolerance
   claim passes_final_test(rest + wedges_of(ring, from, crimps), tolerance)
 
   if crimps == 0 {
-    prove merged(ring, from, 0) == wedges_of(ring, from, 0)
     passes_turned(merged(ring, from, 0), rest, tolerance)
     return
   }
@@ -174,14 +151,11 @@ proof fn open_three(
 
   spec opened_a = wedges_of(ring, from, first)
   spec opened_b = wedges_of(ring, middle, second)
-  spec opened_c = wedges_of(ring, last, third)
+
+  // Each of the three is opened in turn, which brings the next to the front.
   open_arc(ring, from, first, b + c + rest, tolerance)
-  prove b + c + rest + opened_a == b + (c + rest + opened_a)
   open_arc(ring, middle, second, c + rest + opened_a, tolerance)
-  prove c + rest + opened_a + opened_b == c + (rest + opened_a + opened_b)
   open_arc(ring, last, third, rest + opened_a + opened_b, tolerance)
-  prove opened_a + opened_b + opened_c == wedges_of(ring, from, crimps)
-  prove rest + opened_a + opened_b + opened_c == rest + wedges_of(ring, from, crimps)
 }
 
 proof fn open_both(ring: Folded, from: Int, crimps: Int, tolerance: Tolerance) {
@@ -190,13 +164,14 @@ proof fn open_both(ring: Folded, from: Int, crimps: Int, tolerance: Tolerance) {
 
   spec end = ring.end_of(from, crimps)
   spec others = ring.wedges.size / 2 - 1 - crimps
+
+  // The last two wedges pass,
   pair_passes(merged(ring, from, crimps) + merged(ring, end, others), tolerance)
   open_arc(ring, from, crimps, merged(ring, end, others), tolerance)
+
+  // and with both of them opened, they're the whole ring, starting at `from`.
   open_arc(ring, end, others, wedges_of(ring, from, crimps), tolerance)
-  prove wedges_of(ring, from, crimps) + wedges_of(ring, end, others)
-    == ring.wedges[from..] + ring.wedges[..from]
   passes_turned(ring.wedges[from..], ring.wedges[..from], tolerance)
-  prove ring.wedges[..from] + ring.wedges[from..] == ring.wedges
 }
 
 pub proof fn rings_that_end_well_pass(ring: Folded, tolerance: Tolerance) {

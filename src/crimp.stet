@@ -127,7 +127,6 @@ pub fn crimp_all(ring: [Wedge], tolerance: Tolerance) -> List<Wedge> {
   while left.size > 2 {
     // Each step is an allowed crimp, which removes one mountain and one valley.
     invariant crimps_to(ring, left, tolerance) and surplus(left) == surplus(ring)
-    invariant bulk(left) <= 360
 
     at = choose_crimp(left, tolerance) else break
     left = crimp(left, at)

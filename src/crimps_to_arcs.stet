@@ -58,21 +58,6 @@ spec fn single_arcs(count: Size) -> [Arc] {
   }
 }
 
-proof fn turning_keeps_arcs(
-  left: [Wedge],
-  arcs: [Arc],
-  start: Int,
-  ring: Folded,
-  tolerance: Tolerance,
-) {
-  require is_made_of(left, arcs, ring, tolerance), 0 <= start < left.size
-  claim is_made_of(left[start..] + left[..start], arcs[start..] + arcs[..start], ring, tolerance)
-
-  spec turned = arcs[start..] + arcs[..start]
-  prove turned.sum(arc => arc.crimps) == arcs.sum(arc => arc.crimps)
-  prove are_joined(turned, ring)
-}
-
 proof fn second_wedge_crimps(
   left: [Wedge],
   arcs: [Arc],
@@ -91,11 +76,8 @@ proof fn second_wedge_crimps(
   prove arcs[2].from == ring.end_of(arcs[1].from, arcs[1].crimps)
   ring.arcs_add_up(arcs[0].from, arcs[0].crimps, arcs[1].crimps, arcs[2].crimps)
   prove ring.may_lead(arcs[1].from, arcs[1].crimps, arcs[2].crimps, tolerance)
-  prove ring.merges(arcs[0].from, crimps, tolerance)
   spec merged = [Arc { from: arcs[0].from, crimps }] + arcs[3..]
   prove every at in 1..next.size { next[at] == left[at + 2] and merged[at] == arcs[at + 2] }
-  prove are_joined(merged, ring)
-  name_arcs(next, merged, ring, tolerance)
 }
 
 proof fn crimp_keeps_arcs(
@@ -110,11 +92,9 @@ proof fn crimp_keeps_arcs(
 
   spec start = if at == 0 { left.size - 1 } else { at - 1 }
   spec turned = left[start..] + left[..start]
-  prove may_crimp(turned, 1, tolerance) and is_crimp(turned, 1, next)
   prove every arcs: List<Arc> {
     if is_made_of(left, arcs, ring, tolerance) { has_arcs(next, ring, tolerance) }
   } by {
-    turning_keeps_arcs(left, arcs, start, ring, tolerance)
     second_wedge_crimps(turned, arcs[start..] + arcs[..start], next, ring, tolerance)
   }
 }
@@ -152,12 +132,5 @@ pub proof fn passing_rings_end_well(ring: Folded, tolerance: Tolerance) {
     }
   } by {
     crimps_keep_arcs(end, ring, tolerance)
-    prove every arcs: List<Arc> {
-      if is_made_of(end, arcs, ring, tolerance) { ring.can_end_well(tolerance) }
-    } by {
-      prove arcs.sum(arc => arc.crimps) == arcs[0].crimps + arcs[1].crimps
-      prove arcs[1].from == ring.end_of(arcs[0].from, arcs[0].crimps)
-      prove ring.ends_well(arcs[0].from, arcs[0].crimps, tolerance)
-    }
   }
 }

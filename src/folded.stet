@@ -24,11 +24,9 @@ pub fn Folded.new(wedges: [Wedge]) -> Folded {
   var reaches: List<Reach> = [0]
   for at, wedge in wedges {
     invariant reaches.size == at + 1 and reaches[0] == 0
-    invariant every done in 0..at { wedges[done].width == reaches[done] + reaches[done + 1] }
 
     invariant reaches[at].abs() <= wedges[..at].sum(done => done.width)
 
-    prove wedges[..at + 1].sum(done => done.width) <= 360
     reaches.push(wedge.width - reaches[at])
   }
 

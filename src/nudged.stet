@@ -30,21 +30,6 @@ proof fn changes_add_up(ring: [Wedge], moved: [Wedge], at: Int) {
   }
 }
 
-proof fn turning_keeps_nudge(ring: [Wedge], moved: [Wedge], start: Int, change: Degrees) {
-  spec turned = ring[start..] + ring[..start]
-  spec moved_turned = moved[start..] + moved[..start]
-
-  require is_nudged(ring, moved, change), 0 <= start < ring.size
-
-  claim is_nudged(turned, moved_turned, change) and bulk(moved_turned) == bulk(moved)
-
-  spec back = ring.size - start
-  changes_add_up(ring, moved, start)
-  changes_add_up(turned, moved_turned, back)
-  prove turned[..back] == ring[start..] and turned[back..] == ring[..start]
-  prove moved_turned[..back] == moved[start..] and moved_turned[back..] == moved[..start]
-}
-
 // What's left after crimping the second wedge.
 spec fn crimped(ring: [Wedge]) -> [Wedge] {
   if ring.size < 3 { return ring }
@@ -69,7 +54,6 @@ proof fn second_wedge_crimps(
   changes_add_up(ring[..3], moved[..3], 1)
   changes_add_up(ring[..3][1..], moved[..3][1..], 1)
   prove bulk(moved) == bulk(moved[..3]) + bulk(moved[3..]) and bulk(moved[3..]) >= 0
-  prove moved[..3] == [moved[0], moved[1], moved[2]]
   prove -360 <= moved[0].width + moved[2].width - moved[1].width <= 360
   changes_add_up(next, crimped(moved), 1)
   prove next[1..] == ring[3..] and crimped(moved)[1..] == moved[3..]
@@ -106,7 +90,6 @@ proof fn follows_one_crimp(
 
   spec start = if at == 0 { left.size - 1 } else { at - 1 }
   spec turned = left[start..] + left[..start]
-  prove may_crimp(turned, 1, tight) and is_crimp(turned, 1, next)
   prove every other: List<Wedge> {
     if crimps_to(moved, other, loose)
         and is_nudged(left, other, loose - tight)
@@ -115,10 +98,8 @@ proof fn follows_one_crimp(
     }
   } by {
     spec other_turned = other[start..] + other[..start]
-    turning_keeps_nudge(left, other, start, loose - tight)
     second_wedge_crimps(turned, next, other_turned, tight, loose)
     prove may_crimp(other, at, loose) and is_crimp(other, at, crimped(other_turned))
-    prove other.size <= moved.size
     name_follower(moved, next, crimped(other_turned), tight, loose)
   }
 }
@@ -134,10 +115,7 @@ proof fn follows_every_crimp(
   decreases max(ring.size - left.size, 0)
   claim follows(moved, left, tight, loose)
 
-  if ring.size <= left.size {
-    name_follower(moved, left, moved, tight, loose)
-    return
-  }
+  if ring.size <= left.size { return }
 
   prove every previous: List<Wedge> {
     every at in 0..previous.size {

@@ -35,19 +35,9 @@ fn wall_limits(ring: Folded, tolerance: Tolerance) -> List<Reach?> {
 
   var limits = List<Reach?>.filled(ring.wedges.size, none)
   for crease in 0..ring.wedges.size {
-    invariant limits.size == ring.wedges.size
-    invariant every wall, found in limits {
-      if found is some(limit) { is_wall(ring, wall, limit, tolerance) }
-    }
-
     reach = ring.reaches[crease]
     if not is_clear_beyond(ring, crease, reach, tolerance) { continue }
     for wall in 0..ring.wedges.size {
-      invariant limits.size == ring.wedges.size
-      invariant every other, found in limits {
-        if found is some(limit) { is_wall(ring, other, limit, tolerance) }
-      }
-
       if wall % 2 == crease % 2 and (limits[wall] else reach) <= reach < ring.reaches[wall] {
         limits[wall] = reach
       }

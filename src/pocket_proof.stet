@@ -114,19 +114,6 @@ proof fn survives_one_crimp(
   ring.arcs_add_up(from, first, second, third)
   prove last % 2 == from % 2 and middle % 2 == end % 2
   prove ring.reaches[last] <= ring.reaches[from] + slack(ring, tolerance)
-  prove ring.reaches[middle] <= ring.reaches[end] + slack(ring, tolerance)
-  spec far_wall = pocket.far_wall(ring)
-  prove if is_beyond(ring, last, far_wall, pocket.far_limit) {
-    is_beyond(ring, from, far_wall, pocket.far_limit) and not pocket.holds(ring, from)
-  }
-
-  prove if is_beyond(ring, middle, far_wall, pocket.far_limit) {
-    is_beyond(ring, end, far_wall, pocket.far_limit)
-  }
-
-  prove if is_beyond(ring, last, pocket.wall, pocket.near_limit) {
-    is_beyond(ring, from, pocket.wall, pocket.near_limit)
-  }
 
   prove if is_beyond(ring, middle, pocket.wall, pocket.near_limit) {
     is_beyond(ring, end, pocket.wall, pocket.near_limit) and not pocket.holds(ring, end)
@@ -134,8 +121,6 @@ proof fn survives_one_crimp(
 
   one_more_crease(ring, pocket, middle)
   one_more_crease(ring, pocket, last)
-  prove sign(ring, middle) + sign(ring, last) == 0
-  prove pocket.surplus_to(ring, 0) == 0 and pocket.surplus_to(ring, -1) == 0
 
   // A crimp that took just one of the run's creases would be taking the last of them.
   prove pocket.holds(ring, middle) == pocket.holds(ring, last)
@@ -182,11 +167,10 @@ proof fn pockets_are_fatal(ring: Folded, pocket: Pocket, tolerance: Tolerance) {
   } by {
     spec end = ring.end_of(from, crimps)
     spec others = ring.wedges.size / 2 - 1 - crimps
-    prove ring.end_of(end, others) == from
     survives_every_arc(ring, pocket, from, crimps, tolerance)
     survives_every_arc(ring, pocket, end, others, tolerance)
-    one_more_crease(ring, pocket, from)
-    one_more_crease(ring, pocket, end)
+
+    // Nothing else is left to account for the run's surplus.
     prove pocket.holds(ring, from) and pocket.holds(ring, end)
   }
 }

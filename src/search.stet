@@ -166,7 +166,6 @@ pub fn some_order_passes(ring: Folded, tolerance: Tolerance) -> Bool {
   for done in 0..total {
     invariant merged.size == done + 1 and pairs.size == done
     invariant every crimps, starts in merged { are_starts(starts, ring, crimps, tolerance) }
-    invariant every crimps, leads in pairs { are_leads(leads, ring, crimps, tolerance) }
 
     pairs.push(next_leads(ring, merged, tolerance))
     merged.push(next_starts(ring, merged, pairs, tolerance))

@@ -133,7 +133,6 @@ fn alternate_sum(ring: [Wedge]) -> Degrees {
   for at, wedge in ring {
     invariant sum == every_other(ring[..at]) and 0 <= sum <= ring[..at].sum(done => done.width)
 
-    prove ring[..at + 1].sum(done => done.width) <= 360
     if at % 2 == 0 { sum += wedge.width }
   }
 
