@@ -59,7 +59,7 @@ test "two separate pieces of one line don't cross, though a float's rounding say
   for step in 1..2000 {
     along = point(F64(step).cos(), F64(step).sin())
     first = Segment { from: along.scale(0.1), to: along.scale(1.3) }
-    second = Segment { from: along.scale(2.7), to: along.scale(3.9) }
+    second = Segment { from: along.scale(1.4), to: along.scale(3.9) }
     seeming += Int(first.crossing(second) is not none)
     expect find_junctions([first, second], snap).size == 4
   }
@@ -69,9 +69,10 @@ test "two separate pieces of one line don't cross, though a float's rounding say
 
 // The ends are in two clusters, on a lattice whose step is 0.45 of the snap distance.
 test "among ends that nearly meet, no end or crossing is overlooked" (lines: List<Line>) {
+  apart = point(each(10.0, -10.0) * snap, 0.0)
   segments = lines.map(line => Segment {
     from: point(F64(line.x), F64(line.y)).scale(0.45 * snap),
-    to: point(F64(line.to_x), F64(line.to_y)).scale(0.45 * snap) + point(10.0 * snap, 0.0),
+    to: point(F64(line.to_x), F64(line.to_y)).scale(0.45 * snap) + apart,
   })
 
   found = find_junctions(segments, snap)

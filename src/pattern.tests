@@ -54,6 +54,7 @@ test "a narrow wedge isn't an overlap" {
 
 test "creases overlap just if the shorter stays within the snap distance of the longer" {
   expect pattern_of(["M 5,5 10,5", "V 5,5 6,5.00009"]) fails :opposite_overlap(2, 1)
+  expect rings_of(["M 5,5 10,5", "M 5,5 6,5.00009"]) == [ring_of("M360"), ring_of("M180 M180")]
   expect rings_of(["M 5,5 10,5", "V 5,5 6,5.00011"])[0].size == 2
 }
 
