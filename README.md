@@ -72,22 +72,47 @@ from src/vertex.stet.
 
 ## What's proved, and what's only tested
 
+The four conditions are an even count, alternate angles that sum to 180 degrees, fold counts that
+differ by two, and some order of the final test's steps that finishes. Angles are compared within
+the tolerance.
+
 Proved, for any vertex's angles and folds, at any tolerance:
-- A vertex passes only if it meets all four conditions. In particular, it can't pass with a wedge of
-  over 180 degrees plus the tolerance, or with three or more creases that all fold the same way.
-- A failure's reason is true of its vertex. For the final test, that means that allowed steps led to
-  more than two creases with no step left.
-- A pattern is locally foldable only if every vertex that was found meets the conditions. Otherwise
-  each one that doesn't is listed, and nothing is listed without a true reason.
-- Only points that the sheet calls interior are judged.
+- A vertex passes if and only if it meets all four conditions, and judging it always ends without a
+  panic. In particular, it can't pass with a wedge of over 180 degrees plus the tolerance, or with
+  three or more creases that all fold the same way.
+- A good vertex still passes when its wedges are rounded, if the tolerance is larger by as much as
+  their changes add up to.
+- A failure's reason is true of its vertex. For the final test, that means that no order of steps
+  finishes, that one order leads to the creases that are left, and that the narrowest wedge among
+  those lies between two folds of the same kind.
+
+Proved, for whatever places the geometry finds, and whatever directions it measures there:
+- Each place that the sheet calls interior is judged, and no other.
+- A crease's direction is only left out of a vertex if another of the same fold was found to overlap
+  it. Going counterclockwise, each wedge has its crease's fold, and ends at the next crease.
+- A pattern is locally foldable if and only if each of those vertices meets the conditions. Otherwise
+  each one that doesn't is listed with a true reason, and no other is.
+- The report starts with "Locally foldable" just for that verdict, and then it ends with the warning
+  about the whole sheet.
 
 Only tested:
-- Finding the vertices, measuring their angles, and telling the edge from the interior, which use
-  floating point. Finding them is compared with exact geometry, on turned and rounded drawings.
-- That the order of the final test's steps doesn't fail a good vertex. Every vertex of up to eight
-  creases at multiples of 30 degrees, exact and slightly off, is compared with a model that stacks
-  real layers of paper.
-- Reading patterns, and the wording of the output, including the warning about the whole sheet.
+- Finding where creases meet, measuring their directions and overlaps, and passing those on. It uses
+  floating point. Turned and rounded drawings are followed from their text to their wedges, folds and
+  verdict, and compared with exact geometry and with a model that stacks real layers of paper.
+- Telling the edge from the interior and the outside. That's compared with exact geometry too, on
+  blunt and sharp sheets, and next to their corners.
+- That the default tolerance has room for rounded coordinates. It's tested at six places, on creases
+  down to 1/1,500 of the sheet. It's worked out for the worst rounding of up to six creases at a
+  vertex, and with more, it relies on their errors partly canceling.
+- That the four conditions describe real paper. Every vertex of up to eight creases at multiples of
+  30 degrees, exact and slightly off, is compared with the model of paper.
+- Reading patterns, the wording of failures, printing the report, and the exit codes.
 
 Checked at run time: that the wedges measured around each vertex fill exactly one turn, and that no
-arithmetic overflows.
+arithmetic overflows outside the judging of a vertex.
+
+## Speed
+
+The work at a vertex grows with the square of its creases, and 5,000 take about 0.3 s. If the final
+test gets stuck among wedges that differ by about the tolerance, it has to search the other orders,
+and that can grow with the cube: 0.3 s for 500 creases at one vertex, and 30 s for 2,000.
