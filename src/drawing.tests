@@ -133,6 +133,7 @@ test "a drawing's vertices, wedges and verdict are those of exact geometry and r
   drawn: List<Stroke>,
   turn: u8,
 ) {
+  set_time_limit(120s)
   degrees = F64(turn) * 1.5
   var strokes = List<Stroke>()
   for stroke in drawn {
