@@ -48,6 +48,14 @@ test "a mountain can't lie on a valley, but it may continue one" {
   expect rings_of(["M 0,5 5,5", "V 5,5 10,5"]) == [ring_of("V180 M180")]
 }
 
+test "a crease lies on another even if its ends miss it on opposite sides" {
+  expect pattern_of(["V 0,5 10,5", "M 0,5.00006 10,4.99994"]) fails :opposite_overlap(2, 1)
+
+  straight = ring_of("V180 V180")
+  expect rings_of(["V 0,5 10,5", each("V 2,5.00006 4,4.99994", "V 2,5 2.0005,5.00001")])
+    == [straight, straight]
+}
+
 test "a narrow wedge isn't an overlap" {
   expect rings_of(["M 5,5 10,5", "V 5,5 10,5.001"])[0].size == 2
 }
