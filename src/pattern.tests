@@ -56,6 +56,42 @@ test "a crease lies on another even if its ends miss it on opposite sides" {
     == [straight, straight]
 }
 
+// How far an end is above a crease, in tenths of the snap distance.
+type Miss = Int where -9 <= it <= 9
+
+// A point at or just off the line through the sheet's center that rises by `rise` across the sheet.
+fn near_line(x: F64, rise: Int, miss: Miss) -> Text {
+  "{x},{5.0 + (x - 5.0) * F64(rise) / 10.0 + F64(miss) * 0.00001}"
+}
+
+test "any crease with both ends on another is part of it, or else clashes with it" (
+  start_miss: Miss,
+  end_miss: Miss,
+) {
+  rise = each(0, 3, -7)
+  (start, end) = each((0.0, 10.0), (10.0, 4.0), (7.0, 2.0), (3.0, 3.01), (5.0002, 4.9998))
+  whole = "V {near_line(0.0, rise, 0)} {near_line(10.0, rise, 0)}"
+  ends = "{near_line(start, rise, start_miss)} {near_line(end, rise, end_miss)}"
+  for creases in [[whole, "M {ends}"], ["M {ends}", whole]] {
+    expect pattern_of(creases) fails :opposite_overlap(2, 1)
+  }
+
+  for creases in [[whole, "V {ends}"], ["V {ends}", whole]] {
+    expect rings_of(creases).all(ring => ring.size == 2)
+  }
+}
+
+test "two creases also overlap if each has an end on the other" (
+  left_miss: Miss,
+  right_miss: Miss,
+) {
+  rise = each(0, 3, -7)
+  left = "V {near_line(0.0, rise, 0)} {near_line(9.0, rise, 0)}"
+  right = "{near_line(1.0, rise, left_miss)} {near_line(10.0, rise, right_miss)}"
+  expect pattern_of([left, "M {right}"]) fails :opposite_overlap(2, 1)
+  expect rings_of([left, "V {right}"]).map(ring => ring.size) == [2, 2]
+}
+
 test "a narrow wedge isn't an overlap" {
   expect rings_of(["M 5,5 10,5", "V 5,5 10,5.001"])[0].size == 2
 }
