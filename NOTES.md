@@ -20,7 +20,7 @@
 
 ## Other rules that a user would notice
 - Two creases of the same kind that overlap are one crease. A mountain that overlaps a valley makes
-  the pattern invalid.
+  the pattern invalid. A crease with both ends on another overlaps it, at whatever angle.
 - A crease that goes outside the sheet makes the pattern invalid, and so does one that's no longer
   than 3/100,000 of the sheet's size. A sheet's size is the longer side of the box around it.
 - A crease that lies along the paper's edge is ignored.

@@ -62,7 +62,15 @@ fn junctions_of(creases: [Crease], sheet: Sheet) -> List<Junction> {
 }
 
 // The part of a crease that leads away from a junction. A crease that passes through has two.
-data Arm { line: Int, fold: Fold, direction: Degrees, length: F64, possible_turn: F64 }
+data Arm {
+  line: Int,
+  fold: Fold,
+  whole: Segment,  // the crease that it's part of
+  end: Point,
+  direction: Degrees,
+  length: F64,
+  possible_turn: F64,
+}
 
 fn arms_at(junction: Junction, creases: [Crease], sheet: Sheet) -> List<Arm> {
   var arms = List<Arm>()
@@ -81,6 +89,8 @@ fn arms_at(junction: Junction, creases: [Crease], sheet: Sheet) -> List<Arm> {
         arms.push(Arm {
           line: crease.line,
           fold: crease.fold,
+          whole: crease.segment,
+          end,
           direction,
           length,
           possible_turn: turn,
@@ -99,12 +109,21 @@ fn direction_of(segment: Segment) -> Degrees {
   (degrees + 360) % 360
 }
 
-// True if the shorter arm stays within the snap distance of the longer. The limit of a degree stops
-// the stub of a crease that overshoots a junction from overlapping everything near it.
+// True if the arms lead the same way, and one stays within the snap distance of the other.
 fn Arm.overlaps(self, other: Arm, snap: F64) -> Bool {
   difference = (@direction - other.direction).abs()
   angle = min(difference, 360 - difference)
-  angle < 1 and F64(angle).to_radians() * min(@length, other.length) <= snap
+
+  // The stub of a crease that overshoots a junction is close to everything there. So from a degree
+  // up, the rest of its crease has to be close too.
+  if angle >= 1 {
+    return angle < 90 and (@whole.covers(other.whole, snap) or other.whole.covers(@whole, snap))
+  }
+
+  // Both arms count as starting at the junction, though each may miss it, on either side.
+  F64(angle).to_radians() * min(@length, other.length) <= snap
+    or @whole.distance_to(other.end) <= snap
+    or other.whole.distance_to(@end) <= snap
 }
 
 // A crease that's drawn twice is one crease. The longer arm stays, as its direction is more exact.
