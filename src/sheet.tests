@@ -40,6 +40,10 @@ test "an outline that isn't a sheet is refused" {
   expect Sheet(points_of("0,0 5,0.00006 10,0 10,10 0,10")) fails :not_convex
 }
 
+test "a corner that's rounded to six places on a straight side doesn't make a dent" {
+  expect Sheet(points_of("0,0 0.02,0.006667 1,0.333333 0,1")) succeeds
+}
+
 test "a sharp corner doesn't reach beyond its tip" {
   sheet = Sheet(points_of("0,0 1,0 0,0.001"))
   expect sheet.contains(point(1.000009, 0.0)) and not sheet.is_interior(point(1.000009, 0.0))
