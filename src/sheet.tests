@@ -137,3 +137,77 @@ test "the snap distance is 1/100,000 of the longer side of the box around the sh
   sheet = Sheet(points_of(each("-3,1 1,1 0,2", "7,-3 8,0 7,1")))
   expect (sheet.snap - 0.00004).abs() < 1e-15
 }
+
+// Where a side is split, in ten-thousandths of its length.
+type Cut = Int where 0 <= it <= 10_000
+
+test "listing more points along the sides leaves the same sheet, however they're rounded" (
+  cuts: List<Cut>,
+  start: u8,
+  is_clockwise: Bool,
+  degrees: u8,
+) {
+  shape = points_of(each("0,0 1,0 1,1 0,1", "0,0 1,0.2 0.1,1", "0,0 1,0 1,0.01"))
+  var outline = List<Point>()
+  for at, from in shape {
+    side = Segment { from, to: shape[(at + 1) % shape.size] }
+    outline.push(from)
+    for cut in cuts.sorted() { outline.push(side.at(F64(cut) / 10_000.0)) }
+  }
+
+  if is_clockwise { outline.reverse() }
+  first = Int(start) % outline.size
+  turned = turned_and_rounded(_, F64(degrees))
+  sheet = Sheet((outline[first..] + outline[..first]).map(turned))
+
+  for at, from in shape {
+    side = Segment { from, to: shape[(at + 1) % shape.size] }
+    expect sheet.is_along_edge(Segment { from: turned(side.from), to: turned(side.to) })
+
+    inward = point(-side.span().y, side.span().x).scale(sheet.snap / side.length())
+    for share in [0.1, 0.5, 0.9] {
+      for depth in [-1.3, -0.7, 0.0, 0.7, 1.3] {
+        spot = turned(side.at(share) + inward.scale(depth))
+        expect sheet.contains(spot) == (depth > -1.0) and sheet.is_interior(spot) == (depth > 1.0)
+      }
+    }
+  }
+}
+
+test "a disc is a sheet, however finely it's drawn" {
+  steps = each(100, 5000, 50_000)
+  rim = List.filled_by(
+    steps,
+    at => turned_and_rounded(point(0.5, 0.0), 360.0 * F64(at) / F64(steps)),
+  )
+  sheet = Sheet(rim)
+  expect sheet.is_interior(point(0.0, 0.499)) and not sheet.contains(point(0.0, 0.501))
+  for at in 0..steps by steps / 100 {
+    expect sheet.contains(rim[at]) and not sheet.is_interior(rim[at])
+  }
+}
+
+// The corners are on a small lattice, so any dent is far deeper than the snap distance.
+type Place = Int where 0 <= it <= 3
+
+test "an outline is a sheet just if no corner is on the wrong side of any of its sides" (
+  places: List<(Place, Place)>,
+) {
+  size = each(3..8)
+  for run in places.chunks(size) {
+    var turns = Set<Int>()
+    for at, (x, y) in run {
+      (to_x, to_y) = run[(at + 1) % run.size]
+      for (other_x, other_y) in run {
+        turns.add(((to_x - x) * (other_y - y) - (to_y - y) * (other_x - x)).sign())
+      }
+    }
+
+    corners = run.map(((x, y)) => point(F64(x), F64(y)))
+    if turns.has(1) != turns.has(-1) {
+      expect Sheet(corners) succeeds
+    } else {
+      expect Sheet(corners) fails _
+    }
+  }
+}
