@@ -23,6 +23,7 @@
   the pattern invalid. A crease with both ends on another overlaps it, at whatever angle.
 - A crease that goes outside the sheet makes the pattern invalid, and so does one that's no longer
   than 3/100,000 of the sheet's size. A sheet's size is the longer side of the box around it.
+- A sheet counts as convex if no dent is deeper than 1/100,000 of its size.
 - A crease that lies along the paper's edge is ignored.
 - A point where one straight crease is continued by another counts as a vertex with two creases.
 - A pattern with no interior vertex is locally foldable.

@@ -21,6 +21,28 @@ pub fn extent(points: [Point]) -> F64 {
   (high - low).max_abs_component()
 }
 
+// The sides of the smallest convex shape around the points, going counterclockwise.
+pub fn convex_hull(points: [Point]) -> List<Segment> {
+  rightward = points.sorted_by(spot => (spot.x, spot.y))
+  left_turns_through(rightward) + left_turns_through(rightward.reversed())
+}
+
+// A path from the first point to the last, which skips each point where it wouldn't turn left.
+fn left_turns_through(points: [Point]) -> List<Segment> {
+  var path = List<Segment>()
+  for at in 1..points.size {
+    var next = Segment { from: points[at - 1], to: points[at] }
+    while path.last() is some(last) and last.span().cross(next.span()) <= 0.0 {
+      next.from = last.from
+      _ = path.pop()
+    }
+
+    path.push(next)
+  }
+
+  path
+}
+
 pub fn Segment.span(self) -> Vec2<F64> { @to - @from }
 
 pub fn Segment.length(self) -> F64 { @span().length() }
@@ -62,6 +84,13 @@ test "distances are measured to the line for an offset, and else to the segment"
   expect segment.offset(point(1.0, -3.0)) == -3.0
   expect segment.distance_to(point(1.0, -3.0)) == 3.0
   expect segment.distance_to(point(each(5.0, -3.0), 4.0)) == 5.0
+}
+
+test "a hull leaves out points that are inside it, on a side or repeated" {
+  points = [(1, 1), (0, 0), (2, 2), (0, 0), (1, 0), (2, 0), (0, 1), (2, 2), (0, 2)]
+  hull = convex_hull(points.map(((x, y)) => point(F64(x), F64(y))))
+  expect hull.map(side => (side.from.x, side.from.y))
+    == [(0.0, 0.0), (2.0, 0.0), (2.0, 2.0), (0.0, 2.0)]
 }
 
 test "segments cross only if each has an end on both sides of the other" {

@@ -1,5 +1,5 @@
 // The outline of the paper, which says what's inside it and what's on its edge.
-import ./plane { Point, Segment, extent }
+import ./plane { Point, Segment, convex_hull, extent }
 
 // Within these limits, a float's rounding is far smaller than the snap distance.
 const max_coordinate = 1_000_000.0
@@ -14,7 +14,11 @@ const rounding_share = 0.1
 
 // A convex polygon.
 pub type Sheet {
-  sides: List<Segment>,  // These run counterclockwise, so the paper is on their left.
+  sides: List<Segment>,
+
+  // Rounding can turn a short side so far that its line cuts into the paper. The hull bridges such
+  // dents, so the paper is always on the left of its lines.
+  hull: List<Segment>,
 
   // Things that are no farther apart than this are in the same place. Without it, creases with
   // rounded coordinates would just miss each other.
@@ -46,35 +50,30 @@ pub fn Sheet.new(corners: [Point]) -> Sheet {
     area += (from - corners[0]).cross(corners[(at + 1) % corners.size] - corners[0]) / 2.0
   }
 
-  var sides = sides_through(corners, snap)
-  if area < 0.0 {
-    sides = sides.map(side => Segment { from: side.to, to: side.from })
-  }
+  // A repeated corner adds no side.
+  ring = if area < 0.0 { corners.reversed() } else { copy corners }
+  sides = List
+    .filled_by(ring.size, at => Segment { from: ring[at], to: ring[(at + 1) % ring.size] })
+    .filter(side => side.length() > 0.0)
+  hull = convex_hull(corners).filter(outer => outer.length() > 0.0)
 
-  if sides.size < 3
-      or area.abs() <= size * snap
-      or not corners.all(corner => sides.all(side => side.offset(corner) >= -snap)) {
+  if area.abs() <= size * snap or not sides.all(side => follows(side, hull, snap)) {
     fail SheetError.not_convex
   }
 
-  Sheet { sides, snap }
+  Sheet { sides, hull, snap }
 }
 
-// A repeated corner adds no side. Each side starts where the last one ended, so a run of tiny steps
-// leaves no gap in the outline.
-fn sides_through(corners: [Point], snap: F64) -> List<Segment> {
-  require not corners.is_empty()
+// True if a side lies along the hull, and goes its way or is too short to tell.
+fn follows(side: Segment, hull: [Segment], snap: F64) -> Bool {
+  is_tiny = side.length() <= snap
+  hull.any(
+    outer => (is_tiny or side.span().dot(outer.span()) > 0.0) and is_along(side, outer, snap)
+  )
+}
 
-  var sides = List<Segment>(), from = corners[0]
-  for at in 1..=corners.size {
-    side = Segment { from, to: corners[at % corners.size] }
-    if side.length() > snap {
-      sides.push(side)
-      from = side.to
-    }
-  }
-
-  sides
+fn is_along(segment: Segment, outer: Segment, snap: F64) -> Bool {
+  outer.offset(segment.from) <= snap and outer.offset(segment.to) <= snap
 }
 
 pub fn Sheet.coarsest_rounding(self) -> F64 { @snap * rounding_share }
@@ -82,16 +81,19 @@ pub fn Sheet.coarsest_rounding(self) -> F64 { @snap * rounding_share }
 // True if the point is inside the sheet or on its edge.
 pub fn Sheet.contains(self, point: Point) -> Bool {
   // Being near the sides' lines isn't enough, since those stay close far beyond a sharp corner.
-  @sides.all(side => side.offset(point) >= 0.0)
-    or @sides.any(side => side.distance_to(point) <= @snap)
+  @hull.all(outer => outer.offset(point) >= 0.0) or @is_near_a_side(point)
 }
 
 // True if the point is inside the sheet, and not on its edge.
 pub fn Sheet.is_interior(self, point: Point) -> Bool {
-  @sides.all(side => side.offset(point) > @snap)
+  @hull.all(outer => outer.offset(point) > @snap) and not @is_near_a_side(point)
+}
+
+fn Sheet.is_near_a_side(self, point: Point) -> Bool {
+  @sides.any(side => side.distance_to(point) <= @snap)
 }
 
 // True if the whole segment lies along one side.
 pub fn Sheet.is_along_edge(self, segment: Segment) -> Bool {
-  @sides.any(side => side.offset(segment.from) <= @snap and side.offset(segment.to) <= @snap)
+  @hull.any(outer => is_along(segment, outer, @snap))
 }

@@ -35,13 +35,25 @@ test "an outline that isn't a sheet is refused" {
   star = "0,10 6,-8 -9,3 9,3 -6,-8"
   expect Sheet(points_of(each(line, bow_tie, dart, star))) fails :not_convex
 
-  // A dent is only allowed if it leaves every corner within the snap distance of every side's line.
-  expect Sheet(points_of("0,0 5,0.00004 10,0 10,10 0,10")) succeeds
-  expect Sheet(points_of("0,0 5,0.00006 10,0 10,10 0,10")) fails :not_convex
+  // A dent is only allowed if it's no deeper than the snap distance.
+  expect Sheet(points_of("0,0 5,{each("0.00004", "0.00009")} 10,0 10,10 0,10")) succeeds
+  expect Sheet(points_of("0,0 5,0.00011 10,0 10,10 0,10")) fails :not_convex
 }
 
 test "a corner that's rounded to six places on a straight side doesn't make a dent" {
   expect Sheet(points_of("0,0 0.02,0.006667 1,0.333333 0,1")) succeeds
+}
+
+test "an outline may end a hair from where it began" {
+  hair = each("6e-17", "5e-324", "0.000003")
+  sheet = Sheet(points_of("0,0 1,0 1,1 0,1 {each("", "-")}{hair},{each("", "-")}{hair}"))
+  expect sheet.is_interior(point(0.1, 0.2)) and not sheet.is_interior(point(0.000005, 0.2))
+}
+
+test "the edge follows a dent" {
+  sheet = Sheet(points_of("0,0 5,0.00004 10,0 10,10 0,10"))
+  expect not sheet.is_interior(point(5.0, 0.00013)) and sheet.is_interior(point(5.0, 0.00015))
+  expect sheet.contains(point(5.0, -0.00005)) and not sheet.contains(point(5.0, -0.00007))
 }
 
 test "a sharp corner doesn't reach beyond its tip" {
