@@ -13,6 +13,10 @@ test "comments, blank lines and spacing are ignored, and the sheet may come last
   expect sites[0].vertex.wedges == ring_of("V360")
 }
 
+test "a comment ends at a carriage return, and doesn't hide the creases after it" {
+  expect parse("{square} # a square\rvalley 0,0 0.5,0.5\r").sites.size == 1
+}
+
 test "a pattern has exactly one valid sheet" {
   expect error_of(each("", "mountain 0,0 1,1")) == "the pattern has no sheet"
   expect error_of("{square}\n{square}") == "line 2: there's already a sheet"
