@@ -17,6 +17,26 @@ test "a comment ends at a carriage return, and doesn't hide the creases after it
   expect parse("{square} # a square\rvalley 0,0 0.5,0.5\r").sites.size == 1
 }
 
+table LineEnd | text: Str {
+  lf          | "\n"
+  cr_lf       | "\r\n"
+  cr          | "\r"
+}
+
+data Row { has_crease: Bool, has_comment: Bool, end: LineEnd }
+
+test "every crease is read, with its line's number, however each line ends" (rows: List<Row>) {
+  var text = "{square}\n", expected = List<List<Int>>()
+  for at, row in rows {
+    x = F64(at + 1) / F64(rows.size + 1)
+    text.add(if row.has_crease { "valley {x},0 {x},0.5" } else { " " })
+    text.add("{if row.has_comment { "# valley 0,0 1,1" } else { "" }}{row.end.text}")
+    if row.has_crease { expected.push([at + 2]) }
+  }
+
+  expect parse(text).sites.map(site => site.lines) == expected
+}
+
 test "a pattern has exactly one valid sheet" {
   expect error_of(each("", "mountain 0,0 1,1")) == "the pattern has no sheet"
   expect error_of("{square}\n{square}") == "line 2: there's already a sheet"
