@@ -26,6 +26,7 @@
 - A sheet counts as convex if no dent is deeper than 1/100,000 of its size.
 - A crease that lies along the paper's edge is ignored.
 - A point where one straight crease is continued by another counts as a vertex with two creases.
+- A line of a pattern ends with LF, CR LF or CR.
 - A pattern with no interior vertex is locally foldable.
 - Failing vertices are listed in order of x and then y. Of an invalid pattern's mistakes, only one
   is reported.

@@ -15,7 +15,10 @@ pub InvalidPattern is Shown {
 
 pub fn parse(text: Str) -> Pattern {
   var found_sheet: Sheet? = none, creases = List<Crease>()
-  for index, content in text.lines() {
+
+  // `lines` doesn't stop at a CR by itself, so a comment would run on over the creases after it.
+  with_line_feeds = text.replace("\r\n", "\n").replace("\r", "\n")
+  for index, content in with_line_feeds.lines() {
     line = index + 1
     words = content.cut('#').0.words().list()
     keyword = words.first() else continue
