@@ -1,5 +1,7 @@
-import ./helpers { ring_of }
+import ./format { parse }
+import ./helpers { points_of, ring_of }
 import ./plane { point }
+import ./verdict { check }
 
 test "each number and fold in a failure is put in its own place" {
   flaws: List<Flaw> = [
@@ -19,4 +21,19 @@ test "each number and fold in a failure is put in its own place" {
       + "the narrowest (20 degrees) lies between two valleys",
     "Cannot fold flat (9 interior vertices, 4 failing).",
   ]
+}
+
+// The failing vertices' positions, as they're printed.
+fn printed_positions(creases: Str) -> List<(F64, F64)> {
+  pattern = parse("sheet 0,0 1,0 1,1 0,1\n{creases}")
+  report(check(pattern), judged: pattern.sites.size).lines().filter_map(line => {
+    position = (try line.strip_prefix("vertex (")).cut(')').0
+    spot = points_of(position.replace(" ", ""))[0]
+    (spot.x, spot.y)
+  })
+}
+
+test "crossings on one upright crease are listed from the bottom up" {
+  expect printed_positions("valley 0,0.1 0.7,0\nvalley 0,0.3 0.9,0.2\nmountain 0.3,0 0.3,1")
+    == [(0.3, 0.05714286), (0.3, 0.26666667), (0.9, 0.2)]
 }
