@@ -1,5 +1,6 @@
 import ./format { parse }
 import ./helpers { points_of, ring_of }
+import ./lattice { Line }
 import ./plane { point }
 import ./verdict { check }
 
@@ -36,4 +37,15 @@ fn printed_positions(creases: Str) -> List<(F64, F64)> {
 test "crossings on one upright crease are listed from the bottom up" {
   expect printed_positions("valley 0,0.1 0.7,0\nvalley 0,0.3 0.9,0.2\nmountain 0.3,0 0.3,1")
     == [(0.3, 0.05714286), (0.3, 0.26666667), (0.9, 0.2)]
+}
+
+fn spelled(x: Int, y: Int, steps: F64) -> Text { "{F64(x) / steps},{F64(y) / steps}" }
+
+test "any drawing's failures are in order of x and then y, as they're printed" (lines: List<Line>) {
+  steps = each(10.0, 7.0)
+  creases = lines
+    .filter(line => (line.x, line.y) != (line.to_x, line.to_y))
+    .map(line => "valley {spelled(line.x, line.y, steps)} {spelled(line.to_x, line.to_y, steps)}\n")
+
+  expect printed_positions(creases.join("")).is_sorted()
 }
