@@ -4,7 +4,7 @@ import ./format { parse }
 import ./helpers { turned_and_rounded }
 import ./lattice { Exact, Line, exact_junctions }
 import ./paper { paper_folds_flat }
-import ./plane { distance, point }
+import ./plane { distance, point, without_noise }
 import ./verdict { Failure, check }
 import ./wedge { Fold, Wedge }
 
@@ -97,7 +97,7 @@ fn checked_failures(strokes: [Stroke], degrees: F64) -> List<Failure> {
   failures = if check(pattern) is :not_foldable(found) { found } else { [] }
   spots = interior_spots(strokes)
   expect pattern.sites.size == spots.size
-  expect failures.map(failure => (failure.at.x, failure.at.y)).is_sorted()
+  expect failures.map(failure => (without_noise(failure.at.x), failure.at.y)).is_sorted()
 
   for spot in spots {
     at = turned_and_rounded(point(F64(spot.x), F64(spot.y)).scale(1.0 / F64(spot.over)), degrees)

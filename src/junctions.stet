@@ -1,6 +1,6 @@
 // Finds every place where a segment ends or crosses another.
 import ./grid { Grid }
-import ./plane { Point, Segment, distance }
+import ./plane { Point, Segment, distance, without_noise }
 
 // `members` are the positions of all the segments within the snap distance, in ascending order.
 pub data Junction { at: Point, members: List<Size> }
@@ -32,7 +32,7 @@ pub fn find_junctions(segments: [Segment], snap: F64) -> List<Junction> {
     if search.open_pairs.has(crossing.pair) { search.place(crossing.at, segments, grid, snap) }
   }
 
-  search.junctions.sort_by(junction => (junction.at.x, junction.at.y))
+  search.junctions.sort_by(junction => (without_noise(junction.at.x), junction.at.y))
   search.junctions
 }
 

@@ -6,6 +6,10 @@ pub data Segment { from: Point, to: Point }
 
 pub fn point(x: F64, y: F64) -> Point { Vec2 { x, y } }
 
+// Keeps eight places, which is enough to tell vertices apart on the smallest sheet. Two ways to
+// compute one coordinate can differ beyond those.
+pub fn without_noise(number: F64) -> F64 { (number * 1e8).round() / 1e8 }
+
 pub fn distance(a: Point, b: Point) -> F64 { (a - b).length() }
 
 // The longer side of the box around the points.

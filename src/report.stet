@@ -1,5 +1,6 @@
 // Puts a verdict into words.
 import ./crimp { may_crimp }
+import ./plane { without_noise }
 import ./verdict { Failure, Verdict }
 import ./vertex { Flaw }
 import ./wedge { Degrees, Tolerance, Wedge }
@@ -60,9 +61,8 @@ fn narrowest_of(left: [Wedge]) -> Size {
 // Six places are enough to show any difference that's beyond the smallest tolerance.
 fn angle(degrees: Degrees) -> Text { F64(degrees).to_fixed(6).without_trailing_zeros() }
 
-// Eight places are enough to tell vertices apart on the smallest sheet.
 fn coordinate(number: F64) -> Text {
-  digits = number.to_fixed(8).without_trailing_zeros()
+  digits = without_noise(number).to_fixed(8).without_trailing_zeros()
   if digits == "-0" { "0" } else { digits }
 }
 
