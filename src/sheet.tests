@@ -40,6 +40,10 @@ test "an outline that isn't a sheet is refused" {
   expect Sheet(points_of("0,0 5,0.00011 10,0 10,10 0,10")) fails :not_convex
 }
 
+test "a sheet that's just 0.01 across is allowed away from the origin" {
+  expect Sheet(points_of("0.02,0.02 0.03,0.02 0.03,0.03 0.02,0.03")) succeeds
+}
+
 test "a corner that's rounded to six places on a straight side doesn't make a dent" {
   expect Sheet(points_of("0,0 0.02,0.006667 1,0.333333 0,1")) succeeds
 }
