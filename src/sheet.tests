@@ -44,6 +44,14 @@ test "a sheet that's just 0.01 across is allowed away from the origin" {
   expect Sheet(points_of("0.02,0.02 0.03,0.02 0.03,0.03 0.02,0.03")) succeeds
 }
 
+type Hundredths = Int where -100_000_000 <= it < 100_000_000
+
+test "the least size is the same wherever a sheet is" (left: Hundredths, bottom: Hundredths) {
+  (x, y) = (F64(left) / 100.0, F64(bottom) / 100.0)
+  expect Sheet([point(x, y), point(F64(left + 1) / 100.0, y), point(x, y + 0.005)]) succeeds
+  expect Sheet([point(x, y), point(x + 0.0099999, y), point(x, y + 0.005)]) fails :too_small
+}
+
 test "a corner that's rounded to six places on a straight side doesn't make a dent" {
   expect Sheet(points_of("0,0 0.02,0.006667 1,0.333333 0,1")) succeeds
 }
