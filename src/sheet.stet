@@ -1,5 +1,5 @@
 // The outline of the paper, which says what's inside it and what's on its edge.
-import ./plane { Point, Segment, convex_hull, extent }
+import ./plane { Point, Segment, convex_hull, extent, without_noise }
 
 // Within these limits, a float's rounding is far smaller than the snap distance.
 const max_coordinate = 1_000_000.0
@@ -42,7 +42,7 @@ pub fn Sheet.new(corners: [Point]) -> Sheet {
   }
 
   size = extent(corners)
-  if size < min_size { fail SheetError.too_small }
+  if without_noise(size) < min_size { fail SheetError.too_small }
   snap = size * snap_share
 
   var area = 0.0
