@@ -9,6 +9,10 @@ test "a vertex's wedges fill exactly one turn" {
   expect Vertex.of(ring_of(each("", "M180 M179.9", "M180 V0 M0 M180", "M400 M-40"))) is none
 }
 
+test "wedges that make too many turns to add up aren't a vertex either" {
+  expect Vertex.of(List.filled(26_000_000, Wedge { fold: :valley, width: 360 })) is none
+}
+
 test "well-known vertices pass" {
   expect flaw_of("V180 V180") is none                // a straight fold
   expect flaw_of("M90 M90 M90 V90") is none          // a map fold
