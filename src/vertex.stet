@@ -17,6 +17,7 @@ pub fn Vertex.of(wedges: [Wedge]) -> Vertex? {
   claim (result is not none)
     == (wedges.all(wedge => 0 < wedge.width <= 360) and wedges.sum(wedge => wedge.width) == 360)
   claim if result is some(vertex) { vertex.wedges == wedges }
+  claim never panics
 
   if not wedges.all(wedge => 0 < wedge.width <= 360) { return none }
   if wedges.sum(wedge => wedge.width) != 360 { return none }
