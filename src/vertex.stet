@@ -20,7 +20,17 @@ pub fn Vertex.of(wedges: [Wedge]) -> Vertex? {
   claim never panics
 
   if not wedges.all(wedge => 0 < wedge.width <= 360) { return none }
-  if wedges.sum(wedge => wedge.width) != 360 { return none }
+
+  // Stopping after one turn keeps the total from overflowing.
+  var total: Degrees = 0
+  for at, wedge in wedges {
+    invariant total == wedges[..at].sum(done => done.width) and 0 <= total <= 360
+
+    total += wedge.width
+    if total > 360 { return none }
+  }
+
+  if total != 360 { return none }
   Vertex { wedges }
 }
 
