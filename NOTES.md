@@ -8,6 +8,14 @@
 - **May the default tolerance depend on the vertex?** Rules 1 and 2 pull apart where creases are
   short, since rounding their ends can turn them by more than 0.01 degrees. So the default grows
   there, as README.md says, and a real mistake that small passes too. `--tolerance` never grows.
+  It errs both ways. A kink of 0.9 degrees passes beside a piece that's 1/10,000 of the sheet, and
+  so does a whole circle that's drawn as 2,000 creases. A good vertex can fail if its creases are
+  1/20,000 of the sheet, if 32 short ones are all rounded the worst way, or if they're written to six
+  significant digits and not six places. The alternative is one fixed tolerance, or a line in the
+  pattern that says how exact it is.
+- **Should other projects be able to import the library?** Only files in src/ can, since the folder
+  is a program and `stet add` refuses it. The alternative is to make it a package, which moves the
+  command to src/flatfold/ and fixes which names are public.
 
 ## Rules that must always hold
 1. A vertex that breaks any of the four conditions never passes.

@@ -80,6 +80,7 @@ Proved, for any vertex's angles and folds, at any tolerance:
 - A vertex passes if and only if it meets all four conditions, and judging it always ends without a
   panic. In particular, it can't pass with a wedge of over 180 degrees plus the tolerance, or with
   three or more creases that all fold the same way.
+- Making a vertex from any list of wedges never panics.
 - A good vertex still passes when its wedges are rounded, if the tolerance is larger by as much as
   their changes add up to.
 - A failure's reason is true of its vertex. For the final test, that means that no order of steps
@@ -91,7 +92,7 @@ Proved, for whatever places the geometry finds, and whatever directions it measu
 - A crease's direction is only left out of a vertex if another of the same fold was found to overlap
   it. Going counterclockwise, each wedge has its crease's fold, and ends at the next crease.
 - A pattern is locally foldable if and only if each of those vertices meets the conditions. Otherwise
-  each one that doesn't is listed with a true reason, and no other is.
+  the verdict lists each one that doesn't with a true reason, and no other.
 - The report starts with "Locally foldable" just for that verdict, and then it ends with the warning
   about the whole sheet.
 
@@ -101,18 +102,26 @@ Only tested:
   verdict, and compared with exact geometry and with a model that stacks real layers of paper.
 - Telling the edge from the interior and the outside. That's compared with exact geometry too, on
   blunt and sharp sheets, and next to their corners.
-- That the default tolerance has room for rounded coordinates. It's tested at six places, on creases
-  down to 1/1,500 of the sheet. It's worked out for the worst rounding of up to six creases at a
-  vertex, and with more, it relies on their errors partly canceling.
+- That the default tolerance has room for rounded coordinates, and not much more. The proofs would
+  allow anything from 0.01 to 1 degree. It's tested at six places, on creases down to 1/1,500 of the
+  sheet. It's worked out for the worst rounding of up to six creases at a vertex, and with more, it
+  relies on their errors partly canceling.
 - That the four conditions describe real paper. Every vertex of up to eight creases at multiples of
   30 degrees, exact and slightly off, is compared with the model of paper.
-- Reading patterns, the wording of failures, printing the report, and the exit codes.
+- That a valid pattern is accepted, that a crease that's drawn twice counts once, and that a mountain
+  on a valley is refused.
+- Reading patterns, that the report has a line for each failure, their order and wording, printing
+  it, and the exit codes.
 
 Checked at run time: that the wedges measured around each vertex fill exactly one turn, and that no
 arithmetic overflows outside the judging of a vertex.
 
 ## Speed
 
-The work at a vertex grows with the square of its creases, and 5,000 take about 0.3 s. If the final
-test gets stuck among wedges that differ by about the tolerance, it has to search the other orders,
-and that can grow with the cube: 0.3 s for 500 creases at one vertex, and 30 s for 2,000.
+The work at a vertex grows with the square of its creases, and 5,000 that end there take about 0.4
+s. If they're drawn as 2,500 lines that cross there, they take about 3 s and 350 MB. One crease
+that's repeated 5,000 times takes 6 s.
+
+If the final test gets stuck among wedges that differ by about the tolerance, it has to search the
+other orders, and that can grow with the cube: 0.3 s for 500 creases at one vertex, and 30 s for
+2,000.
