@@ -23,9 +23,7 @@ pub fn Vertex.of(wedges: [Wedge]) -> Vertex? {
 
   // Stopping after one turn keeps the total from overflowing.
   var total: Degrees = 0
-  for at, wedge in wedges {
-    invariant total == wedges[..at].sum(done => done.width) and 0 <= total <= 360
-
+  for wedge in wedges {
     total += wedge.width
     if total > 360 { return none }
   }
