@@ -44,7 +44,11 @@ vertex fails, 2 for bad input and 3 if the output was lost.
   about 1/20 of the sheet's size, and covers them down to 1/1,500. A crease counts as rounded at the
   last decimal place that any of its coordinates uses, and by no more than a millionth of the sheet's
   size. So write its coordinates to the same place, and write more places for a stricter check.
-- `--tolerance DEGREES` sets one tolerance for every vertex, from 0.000001 to 1.
+- That default errs both ways. A real mistake within it passes, such as a kink of 0.9 degrees beside
+  a piece that's 1/10,000 of the sheet, or a whole circle that's drawn as 2,000 creases. A good vertex
+  can fail if its creases are 1/20,000 of the sheet, if 32 short ones are all rounded the worst way,
+  or if they're written to six significant digits and not six places.
+- `--tolerance DEGREES` sets one tolerance for every vertex, from 0.000001 to 1. It never grows.
 
 ## The library
 
