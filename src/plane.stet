@@ -59,6 +59,7 @@ pub fn Segment.offset(self, other: Point) -> F64 { @span().cross(other - @from) 
 
 // How far a point is from the nearest point of the segment.
 pub fn Segment.distance_to(self, other: Point) -> F64 {
+  if @span().length_squared() == 0.0 { return distance(@from, other) }
   fraction = @span().dot(other - @from) / @span().length_squared()
   distance(@at(fraction.clamp(0.0, 1.0)), other)
 }
@@ -88,6 +89,7 @@ test "distances are measured to the line for an offset, and else to the segment"
   expect segment.offset(point(1.0, -3.0)) == -3.0
   expect segment.distance_to(point(1.0, -3.0)) == 3.0
   expect segment.distance_to(point(each(5.0, -3.0), 4.0)) == 5.0
+  expect Segment { from: segment.to, to: segment.to }.distance_to(point(5.0, 4.0)) == 5.0
 }
 
 test "a hull leaves out points that are inside it, on a side or repeated" {

@@ -1,4 +1,5 @@
 // The outline of the paper, which says what's inside it and what's on its edge.
+import ./outline { OutlineError, check_outline }
 import ./plane { Point, Segment, convex_hull, extent, without_noise }
 
 // Within these limits, a float's rounding is far smaller than the snap distance.
@@ -35,14 +36,7 @@ pub table SheetError | message: Str {
 // The corners may go around in either direction.
 pub fn Sheet.new(corners: [Point]) -> Sheet {
   if corners.size < 3 { fail SheetError.too_few_corners }
-  if not corners.all(
-    corner => corner.x.abs() <= max_coordinate and corner.y.abs() <= max_coordinate
-  ) {
-    fail SheetError.too_far
-  }
-
-  size = extent(corners)
-  if without_noise(size) < min_size { fail SheetError.too_small }
+  size = size_within_limits(corners)
   snap = size * snap_share
 
   var area = 0.0
@@ -55,13 +49,47 @@ pub fn Sheet.new(corners: [Point]) -> Sheet {
   sides = List
     .filled_by(ring.size, at => Segment { from: ring[at], to: ring[(at + 1) % ring.size] })
     .filter(side => side.length() > 0.0)
-  hull = convex_hull(corners).filter(outer => outer.length() > 0.0)
+  hull = hull_of(corners)
 
   if area.abs() <= size * snap or not sides.all(side => follows(side, hull, snap)) {
     fail SheetError.not_convex
   }
 
   Sheet { sides, hull, snap }
+}
+
+// The pieces may come in any order and direction, and may repeat or overlap.
+pub fn Sheet.from_outline(pieces: [Segment]) -> Sheet {
+  if pieces.is_empty() { fail OutlineError.missing }
+  ends = pieces.map(piece => piece.from) + pieces.map(piece => piece.to)
+  size = size_within_limits(ends)
+  snap = size * snap_share
+
+  hull = hull_of(ends)
+  area = hull.sum(outer => (outer.from - hull[0].from).cross(outer.span()) / 2.0)
+  if area <= size * snap { fail OutlineError.no_area }
+  check_outline(pieces, hull, snap)
+
+  // The edge follows the pieces into a dent, as it follows a list of corners.
+  Sheet { sides: pieces, hull, snap }
+}
+
+fn size_within_limits(corners: [Point]) -> F64 {
+  require not corners.is_empty()
+
+  if not corners.all(
+    corner => corner.x.abs() <= max_coordinate and corner.y.abs() <= max_coordinate
+  ) {
+    fail SheetError.too_far
+  }
+
+  size = extent(corners)
+  if without_noise(size) < min_size { fail SheetError.too_small }
+  size
+}
+
+fn hull_of(corners: [Point]) -> List<Segment> {
+  convex_hull(corners).filter(outer => outer.length() > 0.0)
 }
 
 // True if a side lies along the hull, and goes its way or is too short to tell.
