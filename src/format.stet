@@ -1,8 +1,13 @@
-// Reads a pattern from text, in the format that README.md describes.
+// Reads a pattern, in one of the formats that README.md describes.
+import ./cp_file { read_cp }
+import ./outline { OutlineError }
 import ./pattern { Crease, CreaseError, Pattern }
 import ./plane { Point, Segment, point }
 import ./sheet { Sheet, SheetError }
+import ./stroke { Stroke, boundary_of, creases_of }
 import ./wedge { Fold }
+
+pub type Format = text | cp
 
 // `line` is none if the mistake isn't on any one line.
 pub data InvalidPattern { line: Int?, problem: Text }
@@ -13,12 +18,31 @@ pub InvalidPattern is Shown {
   }
 }
 
-pub fn parse(text: Str) -> Pattern {
-  var found_sheet: Sheet? = none, creases = List<Crease>()
+pub fn parse(text: Str, format: Format = :text) -> Pattern {
+  match format {
+    :text => parse_text(with_line_feeds(text).lines())
+    :cp => pattern_of(read_cp(with_line_feeds(text).lines()))
+  }
+}
 
-  // `lines` doesn't stop at a CR by itself, so a comment would run on over the creases after it.
-  with_line_feeds = text.replace("\r\n", "\n").replace("\r", "\n")
-  for index, content in with_line_feeds.lines() {
+// `lines` doesn't stop at a CR by itself, so a comment would run on over the creases after it.
+fn with_line_feeds(text: Str) -> Text { text.replace("\r\n", "\n").replace("\r", "\n") }
+
+fn pattern_of(strokes: [Stroke]) -> Pattern {
+  boundary = boundary_of(strokes)
+  sheet = Sheet.from_outline(boundary.map(piece => piece.segment)) catch e {
+    fail match e {
+      OutlineError(error) => explain_outline(error, boundary)
+      SheetError(error) => InvalidPattern { line: none, problem: "in the outline, {error.message}" }
+    }
+  }
+
+  Pattern(sheet, creases_of(strokes)) catch e { fail explain(e) }
+}
+
+fn parse_text(lines: [Str]) -> Pattern {
+  var found_sheet: Sheet? = none, creases = List<Crease>()
+  for index, content in lines {
     line = index + 1
     words = content.cut('#').0.words().list()
     keyword = words.first() else continue
@@ -63,6 +87,21 @@ fn explain(error: CreaseError) -> InvalidPattern {
     :opposite_overlap(line, earlier_line) => InvalidPattern {
       line,
       problem: "the crease overlaps the opposite fold on line {earlier_line}",
+    }
+  }
+}
+
+fn explain_outline(error: OutlineError, boundary: [Stroke]) -> InvalidPattern {
+  match error {
+    :missing => InvalidPattern { line: none, problem: "the pattern has no outline" }
+    :no_area => InvalidPattern { line: none, problem: "the outline doesn't enclose a sheet" }
+    :goes_inside(piece) => InvalidPattern {
+      line: boundary[piece].line,
+      problem: "this piece of boundary isn't on the outline of one convex sheet",
+    }
+    :gap_beside(piece) => InvalidPattern {
+      line: boundary[piece].line,
+      problem: "the outline has a gap beside this piece of boundary",
     }
   }
 }
