@@ -6,8 +6,11 @@ import ./sheet { Sheet }
 import ./vertex { Vertex }
 import ./wedge { Degrees, Fold, Tolerance, Wedge }
 
-// `line` names the crease in failures. For a pattern that's read from text, it's the line number.
+// `line` names the crease in failures. It's a line's number, or in a FOLD file an edge's index.
 pub data Crease { line: Int, fold: Fold, segment: Segment }
+
+// What a message calls a crease's `line`.
+pub type Numbering = line | edge
 
 // A vertex, with where it is, the creases that reach it, and a tolerance for their rounding.
 pub data Site { at: Point, lines: List<Int>, vertex: Vertex, tolerance: Tolerance }

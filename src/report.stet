@@ -1,12 +1,13 @@
 // Puts a verdict into words.
 import ./crimp { may_crimp }
+import ./pattern { Numbering }
 import ./plane { without_noise }
 import ./verdict { Failure, Verdict }
 import ./vertex { Flaw }
 import ./wedge { Degrees, Tolerance, Wedge }
 
 // A line for each failing vertex, and then a line that sums up. `judged` counts interior vertices.
-pub fn report(verdict: Verdict, judged: Size) -> Text {
+pub fn report(verdict: Verdict, judged: Size, numbering: Numbering = :line) -> Text {
   // A pass always ends with the warning, and nothing else starts the way that a pass does.
   claim if verdict is :locally_foldable_sheet_unproven {
     result.ends_with("The whole sheet is unproven: distant layers might still collide.\n")
@@ -18,14 +19,14 @@ pub fn report(verdict: Verdict, judged: Size) -> Text {
   match verdict {
     :locally_foldable_sheet_unproven => "Locally foldable ({vertices}, none failing). "
       + "The whole sheet is unproven: distant layers might still collide.\n"
-    :not_foldable(failures) => failures.map(describe).join("")
+    :not_foldable(failures) => failures.map(failure => describe(failure, numbering)).join("")
       + "Cannot fold flat ({vertices}, {failures.size.with_commas()} failing).\n"
   }
 }
 
-fn describe(failure: Failure) -> Text {
+fn describe(failure: Failure, numbering: Numbering) -> Text {
   position = "({coordinate(failure.at.x)}, {coordinate(failure.at.y)})"
-  noun = if failure.lines.size == 1 { "line" } else { "lines" }
+  noun = if failure.lines.size == 1 { "{numbering.name}" } else { "{numbering.name}s" }
   lines = failure.lines.map(line => "{line}").join(", ")
   "vertex {position} on {noun} {lines}: {reason(failure.flaw)}\n"
 }

@@ -24,6 +24,16 @@ test "each number and fold in a failure is put in its own place" {
   ]
 }
 
+test "a FOLD file's failures name edges" {
+  edges: List<List<Int>> = [[4, 7], [0]]
+  failures = edges.map(lines => Failure { at: point(1.0, 2.0), lines, flaw: :odd_count(1) })
+  expect report(:not_foldable(failures), judged: 2, numbering: :edge).lines() == [
+    "vertex (1, 2) on edges 4, 7: the number of creases is odd (1)",
+    "vertex (1, 2) on edge 0: the number of creases is odd (1)",
+    "Cannot fold flat (2 interior vertices, 2 failing).",
+  ]
+}
+
 // The failing vertices' positions, as they're printed.
 fn printed_positions(creases: Str) -> List<(F64, F64)> {
   pattern = parse("sheet 0,0 1,0 1,1 0,1\n{creases}")
