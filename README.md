@@ -22,8 +22,10 @@ reach it, and the first condition that it breaks:
     vertex (16, 2) on lines 3, 16, 17, 18, 19: no wedge can be folded away with 4 creases left: the narrowest (26.565051 degrees) lies between two mountains
     Cannot fold flat (4 interior vertices, 4 failing).
 
-With no file, it reads standard input. It exits with 0 if the pattern is locally foldable, 1 if a
-vertex fails, 2 for bad input and 3 if the output was lost.
+A file whose name ends in `.cp` or `.fold`, in any letter case, is read in that format, and any other
+as text. With no file, it reads text from standard input. `--format cp`, `--format fold` or
+`--format text` overrides those. It exits with 0 if the pattern is locally foldable, 1 if a vertex
+fails, 2 for bad input and 3 if the output was lost.
 
 ## Patterns
 
@@ -50,6 +52,43 @@ vertex fails, 2 for bad input and 3 if the output was lost.
   or if they're written to six significant digits and not six places.
 - `--tolerance DEGREES` sets one tolerance for every vertex, from 0.000001 to 1. It never grows.
 
+## .cp and FOLD files
+
+All of the above about creases, limits and tolerances holds for these too. Here is the same square as
+a .cp file, with a guide along one diagonal:
+
+    1 0 0 10 0
+    1 10 0 10 10
+    1 10 10 0 10
+    1 0 10 0 0
+    3 0 5 10 5
+    3 5 0 5 5
+    2 5 5 5 10
+    4 0 0 10 10
+
+Each line is `TYPE X1 Y1 X2 Y2`. Type 1 is a piece of the paper's boundary, 2 a mountain, 3 a valley,
+and 0 or 4 a guide. And here it is as a FOLD file:
+
+    {
+      "vertices_coords": [[0,0], [10,0], [10,10], [0,10], [0,5], [10,5], [5,0], [5,5], [5,10]],
+      "edges_vertices": [[0,1], [1,2], [2,3], [3,0], [4,5], [6,7], [7,8], [0,2]],
+      "edges_assignment": ["B", "B", "B", "B", "V", "V", "M", "F"]
+    }
+
+`B` is boundary, `M` a mountain, `V` a valley, and `F` or `J` a guide. A point may have a third number
+if that's 0. Any other letter is bad input, including `U` for unassigned, and so is `foldedForm` among
+`frame_classes`. Other keys and further frames are ignored. Failures and errors name edges by their
+index from 0, as in `vertex (2, 2) on edges 0, 5`.
+
+- Boundary pieces may come in any order and direction, be split anywhere, and repeat or overlap.
+  Together they must draw the whole outline of one convex sheet, and nothing else. A gap or a dent
+  may be 1/100,000 of the sheet's size, which is the longer side of the box around them.
+- Guides aren't folded, make no vertex, and may be anywhere. A crease that the editor split at a guide
+  is two creases that meet there.
+- Vertices are found from the geometry, whichever points the file lists.
+
+patterns/fish-base.cp and patterns/map-fold.fold are two more examples.
+
 ## The library
 
 From a file in src/:
@@ -70,9 +109,13 @@ fn main() {
 }
 ```
 
+For an editor's file, call `parse(text, :cp)` or `parse(text, :fold)`. `format_of(name)` chooses by a
+file's name. A FOLD pattern's `lines` are its edges' indexes, and `report` calls them edges if it's
+given `numbering: format.numbering`.
+
 To skip the text, build a `Pattern(Sheet(corners), creases)`, from src/pattern.stet and
-src/sheet.stet. To judge one vertex by its angles, use `Vertex.of(wedges)` and its `flaw(tolerance)`,
-from src/vertex.stet.
+src/sheet.stet, where `Sheet.from_outline(pieces)` takes loose pieces of boundary. To judge one vertex
+by its angles, use `Vertex.of(wedges)` and its `flaw(tolerance)`, from src/vertex.stet.
 
 ## What's proved, and what's only tested
 

@@ -14,6 +14,12 @@ pub table Format | numbering: Numbering {
   fold           | :edge
 }
 
+// The format that a file's name calls for.
+pub fn format_of(file_name: Str) -> Format {
+  name = file_name.lower_ascii()
+  if name.ends_with(".cp") { :cp } else if name.ends_with(".fold") { :fold } else { :text }
+}
+
 // `line` is none if the mistake isn't on any one line or edge.
 pub data InvalidPattern { line: Int?, problem: Text, numbering: Numbering = :line }
 

@@ -66,3 +66,9 @@ test "damaged text is read or refused, without a panic" (position: u8, replaceme
   at = Int(position) % text.size
   _ = error_of("{text[..at]}{replacement}{text[at + 1..]}")
 }
+
+test "only the end of a file's name chooses its format, in any letter case" {
+  expect format_of(each("a.cp", "A.CP", "a.fold.Cp", ".cp")) == :cp
+  expect format_of(each("a.fold", "dir.cp/A.FoLd")) == :fold
+  expect format_of(each("", "cp", "scaffold", "a.cpp", "a.cp.txt", "a.fold/b")) == :text
+}

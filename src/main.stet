@@ -1,8 +1,8 @@
-// flatfold [FILE] [--tolerance DEGREES]
+// flatfold [FILE] [--format text|cp|fold] [--tolerance DEGREES]
 import cli
 import io
 import system
-import ./format { parse }
+import ./format { Format, format_of, parse }
 import ./report { report }
 import ./verdict { check }
 import ./wedge { Tolerance }
@@ -10,14 +10,18 @@ import ./wedge { Tolerance }
 // Checks whether each interior vertex of a crease pattern can fold flat. Even if they all can, the
 // whole sheet is unproven. Reads standard input if there's no FILE.
 //
-// A pattern has one line "sheet X,Y X,Y X,Y ..." that lists the paper's corners, and a line
-// "mountain X,Y X,Y" or "valley X,Y X,Y" for each crease.
+// A text pattern has one line "sheet X,Y X,Y X,Y ..." that lists the paper's corners, and a line
+// "mountain X,Y X,Y" or "valley X,Y X,Y" for each crease. An editor's .cp and FOLD files are read
+// too.
 data Options {
   file: cli.FileOrDash?,
+  format: Format?,        // how to read the pattern (text, unless FILE ends in .cp or .fold)
   tolerance: Tolerance?,  // how far apart equal angles may be (0.01, or more for short creases)
 }
 
-Options is cli.Cli { file as "FILE", tolerance as "--tolerance DEGREES" }
+Options is cli.Cli {
+  file as "FILE", format as "--format", tolerance as "--tolerance DEGREES"
+}
 
 const exit_locally_foldable: u8 = 0
 const exit_not_foldable: u8 = 1
@@ -34,10 +38,18 @@ fn main() -> u8 {
     return report_error(exit_bad_input, "{e}")
   }
 
-  // Bytes that aren't UTF-8 do no harm in a comment, and anywhere else they fail to parse.
-  pattern = parse(input.utf8_lossy()) catch e { return report_error(exit_bad_input, e.text()) }
+  format = options.format else format_of(options.file?.text() else "")
+
+  // Bytes that aren't UTF-8 do no harm in a comment or an ignored key, and anywhere else they fail
+  // to parse.
+  pattern = parse(input.utf8_lossy(), format) catch e {
+    return report_error(exit_bad_input, e.text())
+  }
+
   verdict = check(pattern, options.tolerance)
-  io.with_stdout(add => add(report(verdict, judged: pattern.sites.size))) catch e {
+  io.with_stdout(
+    add => add(report(verdict, judged: pattern.sites.size, numbering: format.numbering))
+  ) catch e {
     return report_error(exit_output_lost, "the output is incomplete: {e}")
   }
 

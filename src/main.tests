@@ -2,8 +2,11 @@
 import server/scenarios { CommandResult, run_command, write_file }
 
 const fish_base: [u8] = embed "../patterns/fish-base.txt"
+const fish_base_cp: [u8] = embed "../patterns/fish-base.cp"
+const map_fold: [u8] = embed "../patterns/map-fold.fold"
 const mistakes: [u8] = embed "../patterns/mistakes.txt"
 const square = "sheet 0,0 1,0 1,1 0,1\n"
+const cp_square = "1 0 0 10 0\n1 10 0 10 10\n1 10 10 0 10\n1 0 10 0 0\n"
 const warning = "The whole sheet is unproven: distant layers might still collide.\n"
 
 fn with_tool(scene: fn()) { scenarios.run(main, autostart: false, scene) }
@@ -60,6 +63,90 @@ test "input that isn't a pattern gets no verdict" with scenarios {
     expect run_command("", input: "{square}valley 0,0 2,2") == CommandResult {
       exit_code: 2,
       stderr: "flatfold: line 2: the crease goes outside the sheet\n",
+    }
+  })
+}
+
+test "an editor's files are read as they are" with scenarios {
+  with_tool(() => {
+    write_file("fish.cp", fish_base_cp.replace("\n", "\r\n"))
+    expect run_command("fish.cp")
+      == CommandResult { stdout: "Locally foldable (3 interior vertices, none failing). {warning}" }
+
+    write_file("map.fold", map_fold)
+    expect run_command("map.fold")
+      == CommandResult { stdout: "Locally foldable (2 interior vertices, none failing). {warning}" }
+  })
+}
+
+test "failures name a .cp file's lines, and a FOLD file's edges" with scenarios {
+  with_tool(() => {
+    write_file(
+      "STRIP.CP",
+      "1 0 0 12 0\n2 0 2 12 2\n1 12 4 0 4\n\n0 2 0 2 2\n3 2 2 2 4\n1 0 0 0 4\n3\t8 0\t8 4\n"
+        + "4 5 5 5 5\n1 12 0 12 4\n",
+    )
+
+    expect run_command("STRIP.CP") == CommandResult {
+      exit_code: 1,
+      stdout: "vertex (2, 2) on lines 2, 6: the number of creases is odd (3)\n"
+        + "vertex (8, 2) on lines 2, 8: mountains (2) and valleys (2) don't differ by two\n"
+        + "Cannot fold flat (2 interior vertices, 2 failing).\n",
+    }
+
+    input = `{"vertices_coords": [[0, 0], [4, 0], [4, 4], [0, 4], [3, 0], [3, 0.5]], `
+      + `"edges_vertices": [[0, 2], [0, 1], [1, 2], [2, 3], [3, 0], [1, 3], [4, 5]], `
+      + `"edges_assignment": ["M", "B", "B", "B", "B", "V", "V"]}`
+    expect run_command("--format fold", input: input) == CommandResult {
+      exit_code: 1,
+      stdout: "vertex (2, 2) on edges 0, 5: mountains (2) and valleys (2) don't differ by two\n"
+        + "vertex (3, 0.5) on edge 6: the number of creases is odd (1)\n"
+        + "Cannot fold flat (2 interior vertices, 2 failing).\n",
+    }
+  })
+}
+
+fn is_refused(result: CommandResult, word: Str) -> Bool {
+  result.exit_code == 2 and result.stdout == "" and result.stderr.contains(word)
+}
+
+test "an unassigned crease, a gap or a hole gets no verdict" with scenarios {
+  with_tool(() => {
+    write_file(
+      "draft.fold",
+      `{"vertices_coords": [[0, 0], [1, 0], [1, 1], [0, 1]], `
+        + `"edges_vertices": [[0, 1], [1, 2], [2, 3], [3, 0], [0, 2], [1, 3]], `
+        + `"edges_assignment": ["B", "B", "B", "B", "V", "U"]}`,
+    )
+
+    expect is_refused(run_command("draft.fold"), "edge 5: the crease is unassigned")
+
+    write_file(
+      "gap.cp",
+      "1 0 0 10 0\n1 10 0 10 10\n1 10 10 0 10\n1 0 10 0 6\n1 0 5 0 0\n3 0 0 10 10\n",
+    )
+    expect is_refused(run_command("gap.cp"), "outline")
+
+    write_file("hole.cp", "{cp_square}1 4 4 6 4\n1 6 4 5 6\n1 5 6 4 4\n")
+    expect is_refused(run_command("hole.cp"), "outline")
+  })
+}
+
+test "--format overrides a file's name" with scenarios {
+  with_tool(() => {
+    write_file("kink.txt", "{cp_square}3 0 5 5 5\n3 5 5 10 5.05\n")
+    expect run_command("kink.txt --format cp --tolerance 1")
+      == CommandResult { stdout: "Locally foldable (1 interior vertex, none failing). {warning}" }
+    expect run_command("kink.txt --format cp").exit_code == 1
+    expect is_refused(run_command("kink.txt"), "expected sheet")
+    expect is_refused(run_command("", input: cp_square), "expected sheet")
+    expect is_refused(run_command("-", input: cp_square), "expected sheet")
+
+    write_file("plain.fold", square)
+    expect run_command("plain.fold --format text").exit_code == 0
+    expect is_refused(run_command("plain.fold"), "JSON")
+    for value in ["svg", "CP", "f", ".cp", ""] {
+      expect is_refused(run_command("--format={value}", input: cp_square), "--format")
     }
   })
 }
