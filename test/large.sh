@@ -69,3 +69,48 @@ code=0
 "$PROGRAM" fan > out || code=$?
 test "$code" = 1
 grep -qF 'with 4 creases left: the narrowest (0.09 degrees) lies between two mountains' out
+
+# Miura's fold on 224 by 224 cells, which is 100,352 creases, as a .cp file and a FOLD file. Its
+# boundary is in 1,000 pieces. On the disc, each is a side of its own, and the creases stop short.
+tessellation() {
+  awk -v shape="$1" 'function stroke(type, from, to) {
+    print type, from, to > "cells.cp"
+    sub(" ", ",", from); sub(" ", ",", to)
+    comma = count ? "," : ""
+    printf "%s[%s],[%s]", comma, from, to > "points"
+    printf "%s[%d,%d]", comma, 2 * count, 2 * count + 1 > "pairs"
+    printf "%s\"%s\"", comma, substr("BMV", type, 1) > "letters"
+    count++
+  }
+  function corner(column, row) { return column + (column % n && row % 2 ? 0.3 : 0) " " row }
+  function rim(i,  angle, side, t) {
+    angle = 8 * atan2(1, 1) * i / 1000
+    if (shape == "disc") return sprintf("%.12f %.12f", 112 + 160 * cos(angle), 112 + 160 * sin(angle))
+    side = int(i / 250); t = n * (i % 250) / 250
+    return side == 0 ? t " 0" : side == 1 ? n " " t : side == 2 ? (n - t) " " n : "0 " (n - t)
+  }
+  BEGIN {
+    n = 224
+    for (i = 0; i < 1000; i++) stroke(1, rim(i * 7 % 1000), rim((i * 7 + 1) % 1000))
+    for (row = 0; row < n; row++) for (column = 0; column < n; column++) {
+      stroke(column % 2 ? 3 : 2, corner(column, row), corner(column, row + 1))
+      stroke((row + column) % 2 ? 2 : 3, corner(column, row), corner(column + 1, row))
+    }
+  }'
+  printf '{"vertices_coords":[%s],"edges_vertices":[%s],"edges_assignment":[%s]}' \
+    "$(cat points)" "$(cat pairs)" "$(cat letters)" > cells.fold
+}
+
+tessellation square
+for file in cells.cp cells.fold; do
+  "$PROGRAM" "$file" > out
+  grep -qF 'Locally foldable (49,729 interior vertices, none failing)' out
+done
+
+tessellation disc
+for file in cells.cp cells.fold; do
+  code=0
+  "$PROGRAM" "$file" > out || code=$?
+  test "$code" = 1
+  grep -qF 'Cannot fold flat (50,624 interior vertices, 895 failing)' out
+done
