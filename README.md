@@ -143,6 +143,13 @@ Proved, for whatever places the geometry finds, and whatever directions it measu
 - The report starts with "Locally foldable" just for that verdict, and then it ends with the warning
   about the whole sheet.
 
+Proved, for a .cp or FOLD file that's accepted:
+- No edge is skipped, and nor is any line that isn't blank. An edge is read as a mountain or a valley
+  just if its own letter says so.
+- Of what was read, the creases that go on to be checked are just the mountains and valleys, each with
+  its own fold, ends and number. The pieces of the outline are just the boundary, so a guide is in
+  neither.
+
 Only tested:
 - Finding where creases meet, measuring their directions and overlaps, and passing those on. It uses
   floating point. Turned and rounded drawings are followed from their text to their wedges, folds and
@@ -157,8 +164,12 @@ Only tested:
   30 degrees, exact and slightly off, is compared with the model of paper.
 - That a valid pattern is accepted, that a crease that's drawn twice counts once, and that a mountain
   on a valley is refused.
-- Reading patterns, that the report has a line for each failure, their order and wording, printing
-  it, and the exit codes.
+- That pieces of boundary are accepted just if they outline one convex sheet, however they're ordered
+  and split. That's compared with exact geometry, and tried on both sides of the limit for rounding.
+- That a drawing gets the same answer in all three formats, whatever its guides and boundary pieces.
+- The rest of reading patterns, including a .cp line's type and every coordinate. Choosing the format,
+  that the report has a line for each failure, their order and wording, printing it, and the exit
+  codes.
 
 Checked at run time: that the wedges measured around each vertex fill exactly one turn, and that no
 arithmetic overflows outside the judging of a vertex.

@@ -14,6 +14,13 @@ table kind_of(digit: Str) -> Kind? {
 }
 
 pub fn read_cp(lines: [Str]) -> List<Stroke> {
+  // A line that isn't blank is never skipped.
+  claim if succeeds {
+    every index, content in lines {
+      content.is_blank() or any stroke in result { stroke.line == index + 1 }
+    }
+  }
+
   var strokes = List<Stroke>()
   for index, content in lines {
     if not content.is_blank() { strokes.push(read_stroke(content, line: index + 1)) }
@@ -23,6 +30,8 @@ pub fn read_cp(lines: [Str]) -> List<Stroke> {
 }
 
 fn read_stroke(content: Str, line: Int) -> Stroke {
+  claim if succeeds { result.line == line }
+
   [digit, x1, y1, x2, y2] = content.split_in(separators).filter(word => not word.is_empty())
     else fail InvalidPattern { line, problem: "expected a type and four numbers" }
   kind = kind_of(digit)

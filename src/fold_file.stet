@@ -77,6 +77,15 @@ fn read_point(item: Node) -> Point? {
 }
 
 fn strokes_of(pairs: [Node], letters: [Node], points: [Point]) -> List<Stroke> {
+  // No edge is skipped, and each is a mountain or a valley just if its own letter says so.
+  claim if succeeds {
+    result.size == pairs.size == letters.size and every edge, stroke in result {
+      stroke.line == edge
+        and (stroke.kind == :crease(:mountain)) == (letters[edge].as_text() == "M")
+        and (stroke.kind == :crease(:valley)) == (letters[edge].as_text() == "V")
+    }
+  }
+
   if pairs.size != letters.size {
     fail invalid(
       "edges_vertices and edges_assignment have different lengths ({pairs.size} and {letters.size})"
@@ -91,6 +100,8 @@ fn strokes_of(pairs: [Node], letters: [Node], points: [Point]) -> List<Stroke> {
 }
 
 fn read_kind(item: Node, edge: Int) -> Kind {
+  claim if succeeds { item.as_text() is some(letter) and kind_of(letter) == result }
+
   letter = item.as_text() else fail invalid("expected a letter, but got {item.json()}", edge)
   if letter == "U" { fail invalid("the crease is unassigned", edge) }
   kind_of(letter) else fail invalid("expected B, M, V, F or J, but got '{letter}'", edge)
