@@ -177,7 +177,8 @@ arithmetic overflows outside the judging of a vertex.
 ## Speed
 
 A tessellation of 100,000 creases, with its boundary in 1,000 pieces, takes about 0.5 s as a .cp or
-FOLD file. That grows with the sheet's corners, and is 2 s on a disc that has 1,000.
+FOLD file. That grows with the sheet's corners, and is 2 s on a disc that has 1,000. Checking the
+outline grows with its corners times its pieces, and takes 2 s on a disc of 20,000.
 
 The work at a vertex grows with the square of its creases, and 5,000 that end there take about 0.4
 s. If they're drawn as 2,500 lines that cross there, they take about 3 s and 350 MB. One crease
