@@ -1,7 +1,11 @@
 # Notes
 
 ## Open questions about the spec
-None.
+- **May a box with no failures be called "Locally foldable" while a vertex outside it fails?** The
+  ticket for `--box` makes the report about the box alone, which suggests so. But rule 6 forbids it,
+  the ticket doesn't name that rule, and none of its cases has such a box. So the rule stands, and
+  the command exits with 1 after "Cannot fold flat (1 interior vertex in the box, none failing). At
+  least one vertex outside the box fails." To have a pass there, rule 6 has to change.
 
 ## Rules that must always hold
 1. A vertex that breaks any of the four conditions never passes.
@@ -14,6 +18,8 @@ None.
 7. The same sheet and creases get the same verdict, vertices and reasons as text, .cp or FOLD.
 8. No crease in the pattern is silently dropped or given a guessed fold.
 9. Guides, and how the boundary is ordered or split, never change an answer.
+10. Every failing vertex in a box is listed, with the very line that it gets without the box.
+11. No vertex outside the box is listed.
 
 ## Other rules that a user would notice
 - Two creases of the same kind that overlap are one crease. A mountain that overlaps a valley makes
@@ -39,3 +45,6 @@ None.
 - In FOLD, letters are capitals, and an index may be written as 2.0. Every listed point has to be well
   formed, even if no edge uses it. `frame_classes` may be missing or null, and is otherwise a list of
   strings. Giving it or one of the three lists twice is bad input, but other keys may repeat.
+- A box's numbers are written like a pattern's, with no spaces, and may be as large as a float can.
+- A vertex that's exactly 1/100,000 of the sheet's size beyond a box is in it, however floats round.
+  That widens the margin by a billionth, plus 1e-15 of the vertex's coordinate.
