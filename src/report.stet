@@ -1,6 +1,7 @@
 // Puts a verdict into words.
+import ./box { UprightBox }
 import ./crimp { may_crimp }
-import ./pattern { Numbering }
+import ./pattern { Numbering, Pattern }
 import ./plane { without_noise }
 import ./verdict { Failure, Verdict }
 import ./vertex { Flaw }
@@ -15,13 +16,45 @@ pub fn report(verdict: Verdict, judged: Size, numbering: Numbering = :line) -> T
 
   claim result.starts_with("Locally foldable") == (verdict is :locally_foldable_sheet_unproven)
 
-  vertices = judged.with_noun("interior vertex", "interior vertices")
+  vertices = interior_vertices(judged)
   match verdict {
-    :locally_foldable_sheet_unproven => "Locally foldable ({vertices}, none failing). "
-      + "The whole sheet is unproven: distant layers might still collide.\n"
-    :not_foldable(failures) => failures.map(failure => describe(failure, numbering)).join("")
-      + "Cannot fold flat ({vertices}, {failures.size.with_commas()} failing).\n"
+    :locally_foldable_sheet_unproven => report_pass(vertices)
+    :not_foldable(failures) => report_failures(failures, vertices, numbering)
   }
+}
+
+// Lists and counts only the vertices in the box. The verdict is still the whole pattern's, since
+// "Locally foldable" may only be said when every vertex passes.
+pub fn report_in_box(
+  verdict: Verdict,
+  pattern: Pattern,
+  box: UprightBox,
+  numbering: Numbering = :line,
+) -> Text {
+  snap = pattern.sheet.snap
+  vertices = "{interior_vertices(pattern.sites.count(site => box.holds(site.at, snap)))} in the box"
+  :not_foldable(failures) = verdict else return report_pass(vertices)
+
+  listed = failures.filter(failure => box.holds(failure.at, snap))
+  if listed.is_empty() {
+    "Cannot fold flat ({vertices}, none failing). At least one vertex outside the box fails.\n"
+  } else {
+    report_failures(listed, vertices, numbering)
+  }
+}
+
+fn interior_vertices(count: Size) -> Text {
+  count.with_noun("interior vertex", "interior vertices")
+}
+
+fn report_pass(vertices: Str) -> Text {
+  "Locally foldable ({vertices}, none failing). "
+    + "The whole sheet is unproven: distant layers might still collide.\n"
+}
+
+fn report_failures(failures: [Failure], vertices: Str, numbering: Numbering) -> Text {
+  failures.map(failure => describe(failure, numbering)).join("")
+    + "Cannot fold flat ({vertices}, {failures.size.with_commas()} failing).\n"
 }
 
 fn describe(failure: Failure, numbering: Numbering) -> Text {

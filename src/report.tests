@@ -1,6 +1,6 @@
 import ./format { parse }
 import ./helpers { points_of, ring_of }
-import ./lattice { Line }
+import ./lattice { Exact, Line, Step, exact_junctions }
 import ./plane { point }
 import ./verdict { check }
 
@@ -58,4 +58,79 @@ test "any drawing's failures are in order of x and then y, as they're printed" (
     .map(line => "valley {spelled(line.x, line.y, steps)} {spelled(line.to_x, line.to_y, steps)}\n")
 
   expect printed_positions(creases.join("")).is_sorted()
+}
+
+// The lattice's square, scaled by 1/7 and moved, so that few of its coordinates are round.
+fn on_odd_sheet(x: Int, y: Int) -> Text { spelled(x - 2, y - 5, 7.0) }
+
+fn is_within(number: Int, over: Int, a: Step, b: Step) -> Bool {
+  min(a, b) * over <= number <= max(a, b) * over
+}
+
+// The box has `corners` as its diagonal. No junction of the lattice is in the margin around it.
+fn is_exactly_in(spot: Exact, corners: Line) -> Bool {
+  is_within(spot.x, spot.over, corners.x, corners.to_x)
+    and is_within(spot.y, spot.over, corners.y, corners.to_y)
+}
+
+fn is_printed_at(line: Str, spot: Exact) -> Bool {
+  position = (line.strip_prefix("vertex (") else return false).cut(')').0
+  printed = points_of(position.replace(" ", ""))[0]
+  (printed.x * 7.0 + 2.0 - F64(spot.x) / F64(spot.over)).abs() < 1e-6
+    and (printed.y * 7.0 + 5.0 - F64(spot.y) / F64(spot.over)).abs() < 1e-6
+}
+
+test "a box's report is the whole report, less the vertices that exact geometry puts outside" (
+  drawn: List<Line>,
+  corners: Line,
+) {
+  lines = drawn.filter(line => (line.x, line.y) != (line.to_x, line.to_y)).first_items(each(2, 12))
+  var text = "sheet"
+  for (x, y) in [(0, 0), (6, 0), (6, 6), (0, 6)] { text.add(" {on_odd_sheet(x, y)}") }
+  for line in lines {
+    text.add("\nvalley {on_odd_sheet(line.x, line.y)} {on_odd_sheet(line.to_x, line.to_y)}")
+  }
+
+  pattern = parse(text)
+  whole = report(check(pattern), judged: pattern.sites.size)
+  inside = exact_junctions(lines)
+    .filter(spot => 0 < spot.x < 6 * spot.over and 0 < spot.y < 6 * spot.over)
+    .keys()
+    .filter(spot => is_exactly_in(spot, corners))
+  listed = whole.lines().filter(line => inside.any(spot => is_printed_at(line, spot)))
+
+  counted =
+    "{inside.size} interior {if inside.size == 1 { "vertex" } else { "vertices" }} in the box"
+  closing = if not listed.is_empty() {
+    "Cannot fold flat ({counted}, {listed.size} failing)."
+  } else if whole.contains("vertex (") {
+    "Cannot fold flat ({counted}, none failing). At least one vertex outside the box fails."
+  } else {
+    "Locally foldable ({counted}, none failing). "
+      + "The whole sheet is unproven: distant layers might still collide."
+  }
+
+  box = UprightBox.read(
+    "{on_odd_sheet(corners.x, corners.y)},{on_odd_sheet(corners.to_x, corners.to_y)}"
+  ) else panic("that's a box")
+  expect report_in_box(check(pattern), pattern, box).lines() == listed + [closing]
+}
+
+test "a failure's printed position, given twice, picks out that vertex" (drawn: List<Line>) {
+  (low, size) = each((0.0, 0.01), (-1e6, 0.01), (-200.0, 400.0), (-1e6, 2e6))
+  high = low + size
+  var text = "sheet {low},{low} {high},{low} {high},{high} {low},{high}"
+  for line in drawn.filter(line => (line.x, line.y) != (line.to_x, line.to_y)).first_items(6) {
+    steps = [line.x, line.y, line.to_x, line.to_y].map(step => low + size * F64(step + 1) / 9.0)
+    text.add("\nvalley {steps[0]},{steps[1]} {steps[2]},{steps[3]}")
+  }
+
+  pattern = parse(text)
+  verdict = check(pattern)
+  for line in report(verdict, judged: pattern.sites.size).lines() {
+    position = (line.strip_prefix("vertex (") else continue).cut(')').0.replace(" ", "")
+    box = UprightBox.read("{position},{position}") else panic("that's a box")
+    expect report_in_box(verdict, pattern, box)
+      == "{line}\nCannot fold flat (1 interior vertex in the box, 1 failing).\n"
+  }
 }
