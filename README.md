@@ -27,6 +27,28 @@ as text. With no file, it reads text from standard input. `--format cp`, `--form
 `--format text` overrides those. It exits with 0 if the pattern is locally foldable, 1 if a vertex
 fails, 2 for bad input and 3 if the output was lost.
 
+## One part of a pattern
+
+`--box X1,Y1,X2,Y2` lists and counts only the vertices in an upright box, in any format:
+
+    tmp/main patterns/mistakes.txt --box 4,1,13,3
+
+prints
+
+    vertex (6, 2) on lines 3, 9, 10: alternate angles sum to 225 and 135 degrees, not 180
+    vertex (11, 2) on lines 3, 13: mountains (2) and valleys (2) don't differ by two
+    Cannot fold flat (2 interior vertices in the box, 2 failing).
+
+- The numbers are two opposite corners, in either order and in the pattern's own coordinates. The box
+  may reach past the sheet, or miss it.
+- A vertex counts if it's no more than 1/100,000 of the sheet's size beyond the box, in x and in y. So
+  a failure's position, given twice as in `--box 6,2,6,2`, picks out that vertex.
+- The box cuts nothing, and bad input outside it is still bad input.
+- "Locally foldable" and exit code 0 still mean that every vertex of the pattern passes. If the only
+  failures are outside the box, the command exits with 1, and says so:
+
+      Cannot fold flat (1 interior vertex in the box, none failing). At least one vertex outside the box fails.
+
 ## Patterns
 
     # A square that's folded in half twice.
@@ -111,7 +133,8 @@ fn main() {
 
 For an editor's file, call `parse(text, :cp)` or `parse(text, :fold)`. `format_of(name)` chooses by a
 file's name. A FOLD pattern's `lines` are its edges' indexes, and `report` calls them edges if it's
-given `numbering: format.numbering`.
+given `numbering: format.numbering`. `report_in_box(verdict, pattern, box)` narrows the report to an
+`UprightBox`, from src/box.stet.
 
 To skip the text, build a `Pattern(Sheet(corners), creases)`, from src/pattern.stet and
 src/sheet.stet, where `Sheet.from_outline(pieces)` takes loose pieces of boundary. To judge one vertex

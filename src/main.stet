@@ -1,9 +1,10 @@
-// flatfold [FILE] [--format text|cp|fold] [--tolerance DEGREES]
+// flatfold [FILE] [--format text|cp|fold] [--tolerance DEGREES] [--box X1,Y1,X2,Y2]
 import cli
 import io
 import system
+import ./box { UprightBox }
 import ./format { Format, format_of, parse }
-import ./report { report }
+import ./report { report, report_in_box }
 import ./verdict { check }
 import ./wedge { Tolerance }
 
@@ -17,10 +18,14 @@ data Options {
   file: cli.FileOrDash?,
   format: Format?,        // how to read the pattern (text, unless FILE ends in .cp or .fold)
   tolerance: Tolerance?,  // how far apart equal angles may be (0.01, or more for short creases)
+  box: UprightBox?,       // list and count only the vertices between these two opposite corners
 }
 
 Options is cli.Cli {
-  file as "FILE", format as "--format", tolerance as "--tolerance DEGREES"
+  file as "FILE",
+  format as "--format",
+  tolerance as "--tolerance DEGREES",
+  box as "--box X1,Y1,X2,Y2"
 }
 
 const exit_locally_foldable: u8 = 0
@@ -47,9 +52,13 @@ fn main() -> u8 {
   }
 
   verdict = check(pattern, options.tolerance)
-  io.with_stdout(
-    add => add(report(verdict, judged: pattern.sites.size, numbering: format.numbering))
-  ) catch e {
+  output = if options.box is some(box) {
+    report_in_box(verdict, pattern, box, format.numbering)
+  } else {
+    report(verdict, judged: pattern.sites.size, numbering: format.numbering)
+  }
+
+  io.with_stdout(add => add(output)) catch e {
     return report_error(exit_output_lost, "the output is incomplete: {e}")
   }
 

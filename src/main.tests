@@ -150,3 +150,96 @@ test "--format overrides a file's name" with scenarios {
     }
   })
 }
+
+const strip = "sheet 0,0 20,0 20,4 0,4\nmountain 0,2 8,2\nvalley 2,2 2,4\nvalley 5,0 5,4\n"
+  + "mountain 8,2 20,2\nvalley 12,0 12,4\nvalley 17,2 17,0\n"
+
+const two_and_two = "mountains (2) and valleys (2) don't differ by two\n"
+
+test "--box lists and counts only the vertices in the box, in each format" with scenarios {
+  with_tool(() => {
+    write_file("strip.txt", strip)
+    expect run_command("strip.txt --box 4,1,13,3") == CommandResult {
+      exit_code: 1,
+      stdout: "vertex (5, 2) on lines 2, 4: {two_and_two}vertex (12, 2) on lines 5, 6: {two_and_two}"
+        + "Cannot fold flat (3 interior vertices in the box, 2 failing).\n",
+    }
+
+    write_file(
+      "draft.cp",
+      "1 -200 -200 200 -200\n1 200 -200 200 200\n1 200 200 -200 200\n1 -200 200 -200 -200\n"
+        + "2 -200 -100 200 -100\n3 -100 -200 -100 200\n2 -200 100 200 100\n3 100 -200 100 200\n",
+    )
+
+    expect run_command("--box -100,300,-250,-100 draft.cp") == CommandResult {
+      exit_code: 1,
+      stdout: "vertex (-100, -100) on lines 5, 6: {two_and_two}"
+        + "vertex (-100, 100) on lines 6, 7: {two_and_two}"
+        + "Cannot fold flat (2 interior vertices in the box, 2 failing).\n",
+    }
+
+    write_file(
+      "draft.fold",
+      `{"vertices_coords": [[0, 0], [10, 0], [10, 10], [0, 10], [0, 5], [5, 5], [10, 5.05], `
+        + `[6, 0], [6, 2], [6.00005, 10], [6.00005, 8], [6.0003, 7], [10, 7]], `
+        + `"edges_vertices": [[0, 1], [1, 2], [2, 3], [3, 0], [4, 5], [5, 6], [7, 8], [9, 10], `
+        + `[11, 12]], "edges_assignment": ["B", "B", "B", "B", "V", "V", "M", "M", "M"]}`,
+    )
+
+    expect run_command("draft.fold --box 0,0,6,10 --tolerance 1") == CommandResult {
+      exit_code: 1,
+      stdout: "vertex (6, 2) on edge 6: the number of creases is odd (1)\n"
+        + "vertex (6.00005, 8) on edge 7: the number of creases is odd (1)\n"
+        + "Cannot fold flat (3 interior vertices in the box, 2 failing).\n",
+    }
+  })
+}
+
+test "a box may be a single point" with scenarios {
+  with_tool(() => {
+    input = "{square}valley 0,0 1,1\nmountain 0,0.5 1,0\nmountain 0,1 1,0.5\n"
+    expect run_command("--box 0.33333333,0.33333333,0.33333333,0.33333333", input: input)
+      == CommandResult {
+        exit_code: 1,
+        stdout: "vertex (0.33333333, 0.33333333) on lines 2, 3: "
+          + "alternate angles sum to 216.869898 and 143.130102 degrees, not 180\n"
+          + "Cannot fold flat (1 interior vertex in the box, 1 failing).\n",
+      }
+  })
+}
+
+test "a box on a good pattern passes, even if it misses the sheet" with scenarios {
+  with_tool(() => {
+    write_file("fish.cp", fish_base_cp.replace("\n", "\r\n"))
+    expect run_command("fish.cp --box 10,-200,200,-10") == CommandResult {
+      stdout: "Locally foldable (1 interior vertex in the box, none failing). {warning}",
+    }
+
+    expect run_command("fish.cp --box 300,300,400,400") == CommandResult {
+      stdout: "Locally foldable (0 interior vertices in the box, none failing). {warning}",
+    }
+  })
+}
+
+// This is rule 6 in NOTES.md.
+test "no box is called locally foldable while a vertex outside it fails" with scenarios {
+  with_tool(() => {
+    ending = "in the box, none failing). At least one vertex outside the box fails.\n"
+    expect run_command("--box 7,1,9,3", input: strip)
+      == CommandResult { exit_code: 1, stdout: "Cannot fold flat (1 interior vertex {ending}" }
+    expect run_command("--box 30,30,40,40", input: strip)
+      == CommandResult { exit_code: 1, stdout: "Cannot fold flat (0 interior vertices {ending}" }
+  })
+}
+
+test "a bad box gets no verdict, and nor does a bad pattern outside the box" with scenarios {
+  with_tool(() => {
+    write_file("fish.cp", fish_base_cp)
+    for value in ["0,0,200", "0,0,1,1,1", "0,0,1,x", "-inf,0,1,1", "--tolerance 1", ""] {
+      expect is_refused(run_command("fish.cp --box {value}"), "--box")
+    }
+
+    input = "sheet 0,0 10,0 10,10 0,10\nmountain 8,0 8,10\nvalley 8,5 8,10\n"
+    expect is_refused(run_command("--box 0,0,2,2", input: input), "overlaps")
+  })
+}
