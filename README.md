@@ -164,7 +164,13 @@ Proved, for whatever places the geometry finds, and whatever directions it measu
 - A pattern is locally foldable if and only if each of those vertices meets the conditions. Otherwise
   the verdict lists each one that doesn't with a true reason, and no other.
 - The report starts with "Locally foldable" just for that verdict, and then it ends with the warning
-  about the whole sheet.
+  about the whole sheet. That holds with a box too.
+
+Proved, for any box:
+- A point on a sheet is in it if it's within the margin in x and in y, whichever corners are given, and
+  isn't if it's over 1.02 times the margin away.
+- Ahead of "Cannot fold flat", the report puts into words just the verdict's failures that are in the
+  box, in the same order and by the same code as without it.
 
 Proved, for a .cp or FOLD file that's accepted:
 - No edge is skipped, and nor is any line that isn't blank. An edge is read as a mountain or a valley
@@ -190,6 +196,8 @@ Only tested:
 - That pieces of boundary are accepted just if they outline one convex sheet, however they're ordered
   and split. That's compared with exact geometry, and tried on both sides of the limit for rounding.
 - That a drawing gets the same answer in all three formats, whatever its guides and boundary pieces.
+- Reading a box, the count of its vertices, that its margin is 1/100,000 of the sheet's size, and that a
+  printed position picks out its vertex. A box's whole report is compared with exact geometry.
 - The rest of reading patterns, including a .cp line's type and every coordinate. Choosing the format,
   that the report has a line for each failure, their order and wording, printing it, and the exit
   codes.

@@ -3,6 +3,7 @@ import ./plane { Point, point }
 
 // Two opposite corners, in either order.
 pub data UprightBox { from: Point, to: Point }
+  where not (from.x.is_nan() or from.y.is_nan() or to.x.is_nan() or to.y.is_nan())
 
 pub UprightBox is Shown {
   fn text(self) -> Text { "{@from.x},{@from.y},{@to.x},{@to.y}" }
@@ -20,8 +21,22 @@ pub UprightBox is FromText {
   }
 }
 
+// On each of its four sides, the spot is no more than `margin` past one of the corners.
+spec fn UprightBox.is_within(self, spot: Point, margin: F64) -> Bool {
+  (@from.x <= spot.x + margin or @to.x <= spot.x + margin)
+    and (@from.x >= spot.x - margin or @to.x >= spot.x - margin)
+    and (@from.y <= spot.y + margin or @to.y <= spot.y + margin)
+    and (@from.y >= spot.y - margin or @to.y >= spot.y - margin)
+}
+
 // True if the spot is in the box, or no more than `snap` beyond it in x and in y.
 pub fn UprightBox.holds(self, spot: Point, snap: F64) -> Bool {
+  // These ranges cover every sheet. Floats leave the last 2% beyond the margin open on the
+  // smallest.
+  claim if spot.x.abs() <= 1e6 and spot.y.abs() <= 1e6 and 9e-8 <= snap <= 20.1 {
+    (if @is_within(spot, snap) { result }) and (if result { @is_within(spot, 1.02 * snap) })
+  }
+
   is_between(spot.x, @from.x, @to.x, snap) and is_between(spot.y, @from.y, @to.y, snap)
 }
 

@@ -16,6 +16,10 @@ pub fn report(verdict: Verdict, judged: Size, numbering: Numbering = :line) -> T
 
   claim result.starts_with("Locally foldable") == (verdict is :locally_foldable_sheet_unproven)
 
+  claim if verdict is :not_foldable(failures) {
+    result.starts_with(failure_lines(failures, numbering))
+  }
+
   vertices = interior_vertices(judged)
   match verdict {
     :locally_foldable_sheet_unproven => report_pass(vertices)
@@ -31,6 +35,22 @@ pub fn report_in_box(
   box: UprightBox,
   numbering: Numbering = :line,
 ) -> Text {
+  // No box hides that a vertex fails, or drops the warning.
+  claim result.starts_with("Locally foldable") == (verdict is :locally_foldable_sheet_unproven)
+  claim if verdict is :locally_foldable_sheet_unproven {
+    result.ends_with("The whole sheet is unproven: distant layers might still collide.\n")
+  }
+
+  // The failures in the box are listed as `report` lists them, and the closing line comes next.
+  claim if verdict is :not_foldable(failures) {
+    result.starts_with(
+      failure_lines(
+        failures.filter(failure => box.holds(failure.at, pattern.sheet.snap)),
+        numbering,
+      ) + "Cannot fold flat ("
+    )
+  }
+
   snap = pattern.sheet.snap
   vertices = "{interior_vertices(pattern.sites.count(site => box.holds(site.at, snap)))} in the box"
   :not_foldable(failures) = verdict else return report_pass(vertices)
@@ -53,8 +73,12 @@ fn report_pass(vertices: Str) -> Text {
 }
 
 fn report_failures(failures: [Failure], vertices: Str, numbering: Numbering) -> Text {
-  failures.map(failure => describe(failure, numbering)).join("")
+  failure_lines(failures, numbering)
     + "Cannot fold flat ({vertices}, {failures.size.with_commas()} failing).\n"
+}
+
+fn failure_lines(failures: [Failure], numbering: Numbering) -> Text {
+  failures.map(failure => describe(failure, numbering)).join("")
 }
 
 fn describe(failure: Failure, numbering: Numbering) -> Text {
