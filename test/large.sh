@@ -44,6 +44,14 @@ code=0
 test "$code" = 1
 test "$(grep -c "^vertex .* don't differ by two$" out)" = 89401
 
+# A box around a third of them lists those, with the lines that they had without it.
+awk -F '[(,)]' '/^vertex/ && $2 <= 150 && $3 >= 100' out > expected
+echo 'Cannot fold flat (30,000 interior vertices in the box, 30,000 failing).' >> expected
+code=0
+"$PROGRAM" grid --box 150,100,-5,400 > out || code=$?
+test "$code" = 1
+cmp out expected
+
 # One vertex with 2,000 creases at equal angles. Two mountains lie around its second wedge, which
 # gives the share $1 of its width to the fourth. The other creases are marked by the rule in $2.
 fan() {
@@ -105,6 +113,8 @@ tessellation square
 for file in cells.cp cells.fold; do
   "$PROGRAM" "$file" > out
   grep -qF 'Locally foldable (49,729 interior vertices, none failing)' out
+  "$PROGRAM" "$file" --box 0,0,10.5,10 > out
+  grep -qF 'Locally foldable (100 interior vertices in the box, none failing)' out
 done
 
 tessellation disc
