@@ -142,8 +142,10 @@ by its angles, use `Vertex.of(wedges)` and its `flaw(tolerance)`, from src/verte
 
 ## What's proved, and what's only tested
 
-The four conditions are an even count, alternate angles that sum to 180 degrees, fold counts that
-differ by two, and some order of the final test's steps that finishes. Angles are compared within
+A wedge is the paper between two neighboring creases at a vertex. The four conditions are an even
+number of creases, alternate wedges that sum to 180 degrees, mountains and valleys that differ in
+number by two, and the final test in SPEC.md. That test folds away narrow wedges one at a time, and
+passes if some order of those steps leaves two creases of the same fold. Angles are compared within
 the tolerance.
 
 Proved, for any vertex's angles and folds, at any tolerance:
@@ -157,32 +159,38 @@ Proved, for any vertex's angles and folds, at any tolerance:
   finishes, that one order leads to the creases that are left, and that the narrowest wedge among
   those lies between two folds of the same kind.
 
-Proved, for whatever places the geometry finds, and whatever directions it measures there:
-- Each place that the sheet calls interior is judged, and no other.
-- A crease's direction is only left out of a vertex if another of the same fold was found to overlap
-  it. Going counterclockwise, each wedge has its crease's fold, and ends at the next crease.
-- A pattern is locally foldable if and only if each of those vertices meets the conditions. Otherwise
-  the verdict lists each one that doesn't with a true reason, and no other.
-- The report starts with "Locally foldable" just for that verdict, and then it ends with the warning
-  about the whole sheet. That holds with a box too.
+Proved, for the vertices that are found in a pattern. Finding them and their creases is only tested,
+so **the verdict on a drawing isn't proved**:
+- A place where creases were found to meet is judged if and only if it was found to be inside the
+  sheet, and off its edge.
+- Of the creases that were found there, one is only left out if it was found to overlap another of the
+  same fold. The rest keep their folds, and the wedges are the angles between them.
+- The verdict is locally foldable if and only if each of those vertices meets the conditions. Otherwise
+  it lists each one that doesn't with a true reason, and no other.
+- The report starts with "Locally foldable" if and only if that's the verdict, and then it ends with the
+  warning about the whole sheet. That holds with a box too.
 
-Proved, for any box:
-- A point on a sheet is in it if it's within the margin in x and in y, whichever corners are given, and
-  isn't if it's over 1.02 times the margin away.
-- Ahead of "Cannot fold flat", the report puts into words just the verdict's failures that are in the
-  box, in the same order and by the same code as without it.
+Proved, for any box, whichever two opposite corners are given:
+- A vertex counts as in the box if it's no more than a small margin beyond it, in x and in y. It
+  doesn't if it's over 1.02 times that margin beyond it.
+- The report is narrowed to just the failures in the box. They keep their order, and are worded as
+  they are without the box.
 
 Proved, for a .cp or FOLD file that's accepted:
-- No edge is skipped, and nor is any line that isn't blank. An edge is read as a mountain or a valley
-  just if its own letter says so.
-- Of what was read, the creases that go on to be checked are just the mountains and valleys, each with
-  its own fold, ends and number. The pieces of the outline are just the boundary, so a guide is in
-  neither.
+- Every FOLD edge is read, and so is every .cp line that isn't blank.
+- A FOLD edge is read as a mountain if and only if its letter is `M`, and as a valley if and only if
+  it's `V`.
+- When what was read is sorted into creases and outline, the creases are just the mountains and
+  valleys, each with its own fold, ends and number. The outline is just the boundary, so what was read
+  as a guide is in neither.
 
 Only tested:
 - Finding where creases meet, measuring their directions and overlaps, and passing those on. It uses
   floating point. Turned and rounded drawings are followed from their text to their wedges, folds and
-  verdict, and compared with exact geometry and with a model that stacks real layers of paper.
+  verdict, and compared with exact geometry and with a model that stacks real layers of paper. It has
+  a known bug: if two creases end within 1/100,000 of the sheet's size of a vertex, but farther than
+  that from each other, a bad vertex can pass and a good one can fail. REVIEWS.md has examples.
+- That every crease that was read goes on to be checked, unless it lies along the paper's edge.
 - Telling the edge from the interior and the outside. That's compared with exact geometry too, on
   blunt and sharp sheets, and next to their corners.
 - That the default tolerance has room for rounded coordinates, and not much more. The proofs would
@@ -198,8 +206,9 @@ Only tested:
 - That a drawing gets the same answer in all three formats, whatever its guides and boundary pieces.
 - Reading a box, the count of its vertices, that its margin is 1/100,000 of the sheet's size, and that a
   printed position picks out its vertex. A box's whole report is compared with exact geometry.
-- The rest of reading patterns, including a .cp line's type and every coordinate. Choosing the format,
-  that the report has a line for each failure, their order and wording, printing it, and the exit
+- Choosing the format, and the rest of reading patterns. That includes the whole text format, a .cp
+  line's type, telling FOLD's boundary from its guides, and every coordinate.
+- That the report has a line for each failure, their order and wording, printing it, and the exit
   codes.
 
 Checked at run time: that the wedges measured around each vertex fill exactly one turn, and that no
