@@ -71,3 +71,51 @@ README.md or NOTES.md allows each of these, but they could hurt a designer.
   stars and fans of up to 2,000 creases.
 
 The library was only tried through the command.
+
+## 2027-01-06, at 0565239
+
+A second look at the same code, so the two bugs above are still open.
+
+### Bug
+
+**Writing more places doesn't make the check stricter if they're zeros, so a kink passes.** It's a
+small one, as it takes a very short crease whose coordinates are round numbers.
+
+    sheet 0,0 1,0 1,1 0,1
+    valley 0.000000000000,0.500000000000 0.499900000000,0.500000000000
+    valley 0.499900000000,0.500000000000 0.500000000000,0.500000000000
+    valley 0.500000000000,0.500000000000 1.000000000000,0.507000000000
+
+- Right answer: (0.5, 0.5) fails with "alternate angles sum to 179.197911 and 180.802089 degrees", and
+  exit 1. The review above lists this kink as allowed at six places, but README.md's cure is "write
+  more places for a stricter check". Rounding at twelve places can't explain 0.8 degrees (rule 1).
+- The program prints "Locally foldable (2 interior vertices, none failing). …" and exits with 0, in all
+  three formats, and with 17 places too. With 0.499900000001 for 0.499900000000, it gives the right
+  answer. If a zero isn't meant to count as a place that's used, README.md has to say so.
+
+### For the owner to decide
+
+- **A shallow crossing can be taken into a vertex that's far from it, and pass.** On the sheet above,
+  `mountain 0,0.5 1,0.5` and `valley 0,0.496 1,0.504` cross at (0.5, 0.5), and fail there. Add
+  `mountain 0.501,0 0.501,1`, and there are three crossings that can't fold. But the program says
+  "Locally foldable (1 interior vertex, none failing)", even with `--tolerance 0.000001`, and
+  `--box 0.5,0.5,0.5,0.5` finds no vertex. The crossing is 100 times README.md's 1/100,000 from the
+  third crease, and at a tenth of the angle, 1,000 times passes too. I don't count it as a bug, since
+  moving the valley by 0.000008 makes the pattern good, and a test asks for such merging. But rule 3
+  says that no crossing is overlooked, and neither README.md nor NOTES.md gives this exception.
+- **A second `--box` silently replaces the first.** A designer who names two flaps sees the failures of
+  just the last. The exit code is still right.
+
+### Tried, with nothing else found
+
+- 20,000 vertices of 4 to 64 creases with many tied wedges, built by undoing the final test's steps,
+  and half with two folds swapped. Their creases were whole, split, overlapping or repeated, and written
+  to six places, nine places, or as 32- or 64-bit floats. Every verdict matched an exact model.
+- 12,000 sharp, thin and oval sheets, down to 1,000 times as long as wide. Text and .cp gave the same
+  output, with the boundary shuffled and split right beside its corners.
+- The library, from a caller of my own: README.md's example, byte-order marks, file names, and NaN,
+  infinite and huge coordinates in `Sheet`, `Sheet.from_outline` and `Pattern`. Nothing panicked.
+- Escaped keys, lone surrogates and 400-digit numbers in FOLD, UTF-16, control characters, and repeated
+  or joined options.
+- A million crossings (1.8 s), a FOLD file of 980,000 creases (8 s), one with a 300 MB ignored key
+  (0.4 s), 10,000 creases from one corner (4 s), and a pattern that's pasted 20 times (0.3 s).
