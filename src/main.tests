@@ -243,3 +243,21 @@ test "a bad box gets no verdict, and nor does a bad pattern outside the box" wit
     expect is_refused(run_command("--box 0,0,2,2", input: input), "overlaps")
   })
 }
+
+test "ends that are scattered around a vertex are judged together" with scenarios {
+  with_tool(() => {
+    five = "{square}mountain 0,0.5 0.5,0.5\nmountain 0.5,0.5 1,1\nmountain 0.5,0.5 1,0\n"
+      + "valley 0.5,0 0.5,0.499994\nvalley 0.5,0.500006 0.5,1\n"
+    expect run_command("", input: five) == CommandResult {
+      exit_code: 1,
+      stdout: "vertex (0.5, 0.5) on lines 2, 3, 4, 5, 6: the number of creases is odd (5)\n"
+        + "Cannot fold flat (1 interior vertex, 1 failing).\n",
+    }
+
+    x = each("0.499999", "0.500001")
+    four = "{square}valley 0,0.5 0.5,0.5\nvalley 0.5,0.5 1,0.5\n"
+      + "valley {x},0 {x},0.499994\nmountain {x},0.500006 {x},1\n"
+    expect run_command("", input: four)
+      == CommandResult { stdout: "Locally foldable (1 interior vertex, none failing). {warning}" }
+  })
+}
