@@ -20,6 +20,8 @@
 9. Guides, and how the boundary is ordered or split, never change an answer.
 10. Every failing vertex in a box is listed, with the very line that it gets without the box.
 11. No vertex outside the box is listed.
+12. Crease ends within the margin of a vertex are judged together, whichever way the drawing is turned
+    or mirrored.
 
 ## Other rules that a user would notice
 - Two creases of the same kind that overlap are one crease. A mountain that overlaps a valley makes
@@ -29,6 +31,8 @@
 - A sheet counts as convex if no dent is deeper than 1/100,000 of its size.
 - A crease that lies along the paper's edge is ignored.
 - A point where one straight crease is continued by another counts as a vertex with two creases.
+- If one of the ends that are joined into a vertex is on the paper's edge, so is that vertex.
+- A crease passes through a vertex if it's within the margin of any of the ends that meet there.
 - The loose end of a crease is a vertex with one crease, and fails.
 - The tolerance also applies to "no wider than either neighbor".
 - A line of a text or .cp pattern ends with LF, CR LF or CR.

@@ -62,7 +62,16 @@ prints
 - `mountain` and `valley` give the two ends of a crease. You needn't split creases where they meet,
   since vertices are found wherever they end, touch or cross.
 - Points within 1/100,000 of the sheet's size of each other, of a crease or of the edge are taken to
-  be on it. So on a sheet that's 1 across, write at least six decimal places.
+  be on it. So on a sheet that's 1 across, write at least six decimal places. That distance is
+  called the margin below.
+- Ends that are each within the margin of a vertex are judged together, though they may be twice that
+  far apart. So a group of ends is one vertex if no two are over twice the margin apart, and no other
+  end is that close to them. It's placed at an end that has the rest within the margin, or else at
+  their average.
+- Otherwise, ends only join if steps of up to one margin lead from one to the other. The same goes for
+  a group that touches the edge, a group in which three creases end at exactly one point, and two
+  joints in straight creases that run side by side. If such steps join ends that are over twice the
+  margin apart, and not all on the edge, the pattern is refused as too strung out.
 - Angles count as equal within 0.01 degrees. Rounding can turn short creases by more than that, so
   their vertex is allowed more, up to 1 degree. With six places, that starts where four creases are
   about 1/20 of the sheet's size, and covers them down to 1/1,500. A crease counts as rounded at the
@@ -187,9 +196,8 @@ Proved, for a .cp or FOLD file that's accepted:
 Only tested:
 - Finding where creases meet, measuring their directions and overlaps, and passing those on. It uses
   floating point. Turned and rounded drawings are followed from their text to their wedges, folds and
-  verdict, and compared with exact geometry and with a model that stacks real layers of paper. It has
-  a known bug: if two creases end within 1/100,000 of the sheet's size of a vertex, but farther than
-  that from each other, a bad vertex can pass and a good one can fail. REVIEWS.md has examples.
+  verdict, and compared with exact geometry and with a model that stacks real layers of paper.
+- That ends which are scattered within the margin of a vertex are judged together, turned or mirrored.
 - That every crease that was read goes on to be checked, unless it lies along the paper's edge.
 - Telling the edge from the interior and the outside. That's compared with exact geometry too, on
   blunt and sharp sheets, and next to their corners.

@@ -96,6 +96,8 @@ fn explain(error: CreaseError, numbering: Numbering) -> InvalidPattern {
   (line, problem) = match error {
     :outside(at) => (at, "the crease goes outside the sheet")
     :too_short(at) => (at, "the crease's ends are too close together")
+    :strung_out(at) =>
+      (at, "the crease's end is among others that are too strung out to be one vertex")
     :opposite_overlap(at, earlier) =>
       (at, "the crease overlaps the opposite fold on {numbering.name} {earlier}")
   }

@@ -59,6 +59,10 @@ test "a crease that can't be drawn is named" {
   expect error_of("{square}\nvalley 1,1 1,1") == "line 2: the crease's ends are too close together"
   expect error_of("{square}\nvalley 0,0 1,1\nmountain 1,1 0,0")
     == "line 3: the crease overlaps the opposite fold on line 2"
+
+  row = List.filled_by(4, at => "\nvalley 0.{500_000 + 9 * at},0.5 0.{3 * at},1")
+  expect error_of(square + row.join(""))
+    == "line 2: the crease's end is among others that are too strung out to be one vertex"
 }
 
 test "damaged text is read or refused, without a panic" (position: u8, replacement: Text) {

@@ -1,19 +1,32 @@
 // Finds every place where a segment ends or crosses another.
+import ./clusters { find_clusters }
 import ./grid { Grid }
 import ./plane { Point, Segment, distance, without_noise }
 
-// `members` are the positions of all the segments within the snap distance, in ascending order.
-pub data Junction { at: Point, members: List<Size> }
+// `spots` are the ends that meet at `at`, or just `at` itself if it's only a crossing. `members`
+// are the positions of all the segments within the snap distance of any of those, in ascending
+// order.
+pub data Junction { at: Point, spots: List<Point>, members: List<Size> }
+
+// True if a member's end belongs to this junction, and doesn't lead away from it.
+pub fn Junction.takes(self, end: Point, snap: F64) -> Bool {
+  @spots.any(spot => distance(spot, end) <= snap)
+}
 
 data Crossing { pair: (Size, Size), at: Point, steepness: F64 }
 
 // Rounding scatters the ends and crossings that belong to one junction, so the most exact of them
-// places it, and accounts for the others. Ends are the most exact, and then the steepest crossings.
+// place it, and account for the others. Ends are the most exact, and then the steepest crossings.
 // A shallow crossing can land well beyond the snap distance, so it's recognized by its two segments
 // and not by its position.
 //
-// The junctions come back in order of x and then y. Each segment has to be longer than `snap`.
-pub fn find_junctions(segments: [Segment], snap: F64) -> List<Junction> {
+// The junctions come back in order of x and then y. Each segment has to be longer than three times
+// `snap`. `on_edge` returns those of the points that are on the paper's edge.
+pub fn find_junctions(
+  segments: [Segment],
+  snap: F64,
+  on_edge: fn([Point]) -> List<Point>,
+) -> List<Junction> {
   require snap > 0.0
 
   if segments.is_empty() { return [] }
@@ -21,31 +34,18 @@ pub fn find_junctions(segments: [Segment], snap: F64) -> List<Junction> {
   crossings = find_crossings(segments, grid, snap)
   var search = Search { open_pairs: Set.of(crossings.map(crossing => crossing.pair)) }
 
-  // They're sorted so that the order of the segments doesn't choose among nearby ends.
-  for end in ends_of(segments).sorted_by(end => (end.at.x, end.at.y)) {
-    if not search.placed_ends.has((end.index, end.is_start)) {
-      search.place(end.at, segments, grid, snap)
-    }
+  for cluster in find_clusters(segments, snap, on_edge) {
+    search.place(cluster.at, cluster.ends, segments, grid, snap)
   }
 
   for crossing in crossings.sorted_by(crossing => -crossing.steepness) {
-    if search.open_pairs.has(crossing.pair) { search.place(crossing.at, segments, grid, snap) }
+    if search.open_pairs.has(crossing.pair) {
+      search.place(crossing.at, [crossing.at], segments, grid, snap)
+    }
   }
 
   search.junctions.sort_by(junction => (without_noise(junction.at.x), junction.at.y))
   search.junctions
-}
-
-data End { index: Size, is_start: Bool, at: Point }
-
-fn ends_of(segments: [Segment]) -> List<End> {
-  var ends = List<End>()
-  for index, segment in segments {
-    ends.push(End { index, is_start: true, at: segment.from })
-    ends.push(End { index, is_start: false, at: segment.to })
-  }
-
-  ends
 }
 
 // A pair may share several cells, so the crossings are gathered by pair.
@@ -69,17 +69,20 @@ fn find_crossings(segments: [Segment], grid: Grid, snap: F64) -> List<Crossing> 
 
 type Search {
   junctions: List<Junction> = [],
-  placed_ends: Set<(Size, Bool)> = Set(),
   open_pairs: Set<(Size, Size)>,  // These segments cross, and don't share a junction yet.
 }
 
-fn Search.place(edit self, at: Point, segments: [Segment], grid: Grid, snap: F64) {
-  members = grid.near(at).filter(index => segments[index].distance_to(at) <= snap)
+fn Search.place(edit self, at: Point, spots: [Point], segments: [Segment], grid: Grid, snap: F64) {
+  var members = List<Size>()
+  for spot in spots {
+    members.extend(grid.near(spot).filter(index => segments[index].distance_to(spot) <= snap))
+    members.sort()
+    members.dedup()
+  }
+
   for position, index in members {
-    if distance(segments[index].from, at) <= snap { @placed_ends.add((index, true)) }
-    if distance(segments[index].to, at) <= snap { @placed_ends.add((index, false)) }
     for other in members[position + 1..] { @open_pairs.swap_remove((index, other)) }
   }
 
-  @junctions.push(Junction { at, members })
+  @junctions.push(Junction { at, spots, members })
 }

@@ -8,12 +8,15 @@ fn segments_of(text: Str) -> List<Segment> {
   points_of(text).chunks(2).map(ends => Segment { from: ends[0], to: ends[1] })
 }
 
+// The paper has no edge here.
+fn junctions_of(segments: [Segment]) -> List<Junction> { find_junctions(segments, snap, _ => []) }
+
 fn members_of(segments: [Segment]) -> List<List<Size>> {
-  find_junctions(segments, snap).map(junction => junction.members)
+  junctions_of(segments).map(junction => junction.members)
 }
 
 test "ends, crossings and an end on another segment are all junctions" {
-  junctions = find_junctions(segments_of("0,0 4,4  0,4 4,0  3,3 5,3"), snap)
+  junctions = junctions_of(segments_of("0,0 4,4  0,4 4,0  3,3 5,3"))
   expect junctions.map(junction => junction.at) == points_of("0,0 0,4 2,2 3,3 4,0 4,4 5,3")
   expect junctions.map(junction => junction.members) == [[0], [1], [0, 1], [0, 2], [1], [0], [2]]
   expect members_of([]).is_empty()
@@ -41,7 +44,7 @@ test "the junctions are those of exact geometry, even after turning and rounding
     to: turned_and_rounded(point(F64(line.to_x), F64(line.to_y)), F64(degrees)),
   })
 
-  found = find_junctions(turned, snap)
+  found = junctions_of(turned)
   expected = exact_junctions(lines)
   expect found.size == expected.size
   for spot in expected {
@@ -61,25 +64,47 @@ test "two separate pieces of one line don't cross, though a float's rounding say
     first = Segment { from: along.scale(0.1), to: along.scale(1.3) }
     second = Segment { from: along.scale(1.4), to: along.scale(3.9) }
     seeming += Int(first.crossing(second) is not none)
-    expect find_junctions([first, second], snap).size == 4
+    expect junctions_of([first, second]).size == 4
   }
 
   expect seeming > 0
 }
 
+fn is_spread(ends: [Point]) -> Bool {
+  ends.any(end => ends.any(other => distance(end, other) > 2.0 * snap))
+}
+
 // The ends are in two clusters, on a lattice whose step is 0.45 of the snap distance.
 test "among ends that nearly meet, no end or crossing is overlooked" (lines: List<Line>) {
   apart = point(each(10.0, -10.0) * snap, 0.0)
-  segments = lines.map(line => Segment {
-    from: point(F64(line.x), F64(line.y)).scale(0.45 * snap),
-    to: point(F64(line.to_x), F64(line.to_y)).scale(0.45 * snap) + apart,
-  })
+  var segments = List<Segment>()
+  for line in lines {
+    segments.push(Segment {
+      from: point(F64(line.x), F64(line.y)).scale(0.45 * snap),
+      to: point(F64(line.to_x), F64(line.to_y)).scale(0.45 * snap) + apart,
+    })
 
-  found = find_junctions(segments, snap)
+    _ = junctions_of(segments) catch _ {
+      expect is_spread(segments.map(added => added.from))
+        or is_spread(segments.map(added => added.to))
+      _ = segments.pop()
+    }
+  }
+
+  found = junctions_of(segments)
+  for junction in found {
+    expect not is_spread(junction.spots)
+    expect junction.spots.all(spot => distance(spot, junction.at) <= 2.0 * snap)
+  }
+
   for index, segment in segments {
-    expect [segment.from, segment.to].all(end => found.any(near => distance(near.at, end) <= snap))
+    for end in [segment.from, segment.to] {
+      expect found.count(junction => junction.takes(end, snap)) == 1
+    }
+
     for junction in found {
-      expect junction.members.has(index) == (segment.distance_to(junction.at) <= snap)
+      expect junction.members.has(index)
+        == junction.spots.any(spot => segment.distance_to(spot) <= snap)
     }
 
     for other, crossed in segments {
@@ -91,5 +116,6 @@ test "among ends that nearly meet, no end or crossing is overlooked" (lines: Lis
 
 test "the order of the segments doesn't choose among ends that are in the same place" {
   segments = segments_of(each("0,0 4,0  0.00005,0 0,4", "0.00005,0 0,4  0,0 4,0"))
-  expect find_junctions(segments, snap)[0] == Junction { at: point(0.0, 0.0), members: [0, 1] }
+  expect junctions_of(segments)[0]
+    == Junction { at: point(0.0, 0.0), spots: points_of("0,0 0.00005,0"), members: [0, 1] }
 }

@@ -21,6 +21,7 @@ pub type Pattern { pub readonly sheet: Sheet, pub readonly sites: List<Site> }
 pub type CreaseError =
   | outside(line: Int)
   | too_short(line: Int)
+  | strung_out(line: Int)
   | opposite_overlap(line: Int, earlier_line: Int)
 
 pub fn Pattern.new(take sheet: Sheet, creases: [Crease]) -> Pattern {
@@ -61,7 +62,10 @@ fn inner_creases(sheet: Sheet, creases: [Crease]) -> List<Crease> {
 }
 
 fn junctions_of(creases: [Crease], sheet: Sheet) -> List<Junction> {
-  find_junctions(creases.map(crease => crease.segment), sheet.snap)
+  segments = creases.map(crease => crease.segment)
+  find_junctions(segments, sheet.snap, ends => sheet.on_edge(ends)) catch e {
+    fail CreaseError.strung_out(creases[e.segment].line)
+  }
 }
 
 // The part of a crease that leads away from a junction. A crease that passes through has two.
@@ -87,15 +91,14 @@ fn arms_at(junction: Junction, creases: [Crease], sheet: Sheet) -> List<Arm> {
       (crease.segment.to, forward),
       (crease.segment.from, (forward + 180) % 360),
     ] {
-      length = distance(junction.at, end)
-      if length > sheet.snap {
+      if not junction.takes(end, sheet.snap) {
         arms.push(Arm {
           line: crease.line,
           fold: crease.fold,
           whole: crease.segment,
           end,
           direction,
-          length,
+          length: distance(junction.at, end),
           possible_turn: turn,
         })
       }

@@ -117,6 +117,18 @@ pub fn Sheet.is_interior(self, point: Point) -> Bool {
   @hull.all(outer => outer.offset(point) > @snap) and not @is_near_a_side(point)
 }
 
+// Those of some points on the sheet that are on its edge. It's quick if they're close together.
+pub fn Sheet.on_edge(self, points: [Point]) -> List<Point> {
+  if points.is_empty() or @is_clear_of_edge(points[0], 2.0 * extent(points)) { return [] }
+  points.filter(point => not @is_interior(point))
+}
+
+// If this is true, everything within `radius` of the point is interior. It needn't look at the
+// sides, since no dent is deeper than the snap distance.
+fn Sheet.is_clear_of_edge(self, point: Point, radius: F64) -> Bool {
+  @hull.all(outer => outer.offset(point) > 2.0 * @snap + radius)
+}
+
 fn Sheet.is_near_a_side(self, point: Point) -> Bool {
   @sides.any(side => side.distance_to(point) <= @snap)
 }

@@ -1,0 +1,131 @@
+// Sorts the ends of segments into the places where they meet. Only the distances between ends
+// decide that, so it can't matter which way a drawing is turned, or which end comes first.
+import ./grid { Grid }
+import ./plane { Point, Segment, distance, point }
+
+// The different points where the segments that meet at `at` really end.
+pub data Cluster { at: Point, ends: List<Point> }
+
+// An end of the segment at this position is in a row of ends that's too long for one vertex, and
+// has no gap to divide it at.
+pub data StrungOut { segment: Size }
+
+// A point where segments end. `far_ends` has the other end of each, and `first` is one's position.
+data Spot { at: Point, first: Size, far_ends: List<Point> }
+
+// Ends within `snap` of one vertex can be twice that apart, so ends that are all that close to one
+// another are a cluster. Failing that, only ends within `snap` of each other are chained together.
+//
+// `on_edge` returns those of the points that are on the paper's edge.
+pub fn find_clusters(
+  segments: [Segment],
+  snap: F64,
+  on_edge: fn([Point]) -> List<Point>,
+) -> List<Cluster> {
+  require not segments.is_empty(), snap > 0.0
+
+  reach = snap * 1.000001  // A float's rounding mustn't decide about ends that are `snap` apart.
+  var clusters = List<Cluster>()
+  for group in chains(spots_of(segments), 2.0 * reach) {
+    if group is [only] {
+      clusters.push(Cluster { at: only.at, ends: [only.at] })
+      continue
+    }
+
+    is_one = fits(group, reach)
+      and not is_exactly_drawn(group, snap)
+      and on_edge(group.map(spot => spot.at)).is_empty()
+
+    for chain in if is_one { [group] } else { chains(group, reach) } {
+      ends = chain.map(spot => spot.at)
+      edge_ends = if is_one { [] } else { on_edge(ends) }
+
+      // Nothing on the edge is judged, so there's nothing to guess there.
+      if edge_ends.size < ends.size and not fits(chain, reach) {
+        fail StrungOut { segment: chain[0].first }
+      }
+
+      clusters.push(Cluster { at: edge_ends.first() else middle_of(ends, reach), ends })
+    }
+  }
+
+  clusters
+}
+
+// They're in order of x and then y.
+fn spots_of(segments: [Segment]) -> List<Spot> {
+  var ends = List<(Point, Size, Point)>()
+  for index, segment in segments {
+    ends.push((segment.from, index, segment.to))
+    ends.push((segment.to, index, segment.from))
+  }
+
+  ends.sort_by(((at, _, _)) => (at.x, at.y))
+  var spots = List<Spot>()
+  for (at, index, far_end) in ends {
+    if spots.last()?.at != at { spots.push(Spot { at, first: index, far_ends: [] }) }
+    spots[spots.size - 1].far_ends.push(far_end)
+  }
+
+  spots
+}
+
+// Groups the spots that are linked by steps of up to `step`. Each group keeps their order.
+fn chains(spots: [Spot], step: F64) -> List<List<Spot>> {
+  grid = Grid(spots.map(spot => Segment { from: spot.at, to: spot.at }), reach: step)
+  var groups = List<List<Spot>>(), is_taken = List.filled(spots.size, false)
+  for start in 0..spots.size {
+    if is_taken[start] { continue }
+    is_taken[start] = true
+
+    var chain: List<Size> = [start], next = 0
+    while chain.get(next) is some(index) {
+      next += 1
+      for other in grid.near(spots[index].at) {
+        if not is_taken[other] and distance(spots[index].at, spots[other].at) <= step {
+          is_taken[other] = true
+          chain.push(other)
+        }
+      }
+    }
+
+    groups.push(chain.sorted().map(index => spots[index]))
+  }
+
+  groups
+}
+
+fn fits(group: [Spot], reach: F64) -> Bool {
+  group.all(spot => group.all(other => distance(spot.at, other.at) <= 2.0 * reach))
+}
+
+// True if the drawing shows that there's no vertex somewhere between the spots. Where three
+// segments end at one point, that's the vertex. And a guide that splits two neighboring creases
+// doesn't make them meet.
+fn is_exactly_drawn(group: [Spot], snap: F64) -> Bool {
+  if group.any(spot => spot.far_ends.size >= 3) { return true }
+  group is [one, other] and one.is_joint_beside(other, snap) and other.is_joint_beside(one, snap)
+}
+
+// True if each spot is a joint in a straight line, and this one's line misses the other spot, and
+// doesn't cross the other line within twice `snap` of it.
+fn Spot.is_joint_beside(self, other: Spot, snap: F64) -> Bool {
+  line = @straight_line(snap) else return false
+  other_line = other.straight_line(snap) else return false
+  line.offset(other.at).abs() > snap * max(1.0, 2.0 * line.steepness(other_line))
+}
+
+fn Spot.straight_line(self, snap: F64) -> Segment? {
+  [from, to] = @far_ends else return none
+  line = Segment { from, to }
+  if line.distance_to(@at) <= snap { line } else { none }
+}
+
+// The first end that has all the others within reach, or else their average.
+fn middle_of(ends: [Point], reach: F64) -> Point {
+  if ends.first_where(end => ends.all(other => distance(end, other) <= reach)) is some(end) {
+    return end
+  }
+
+  point(ends.sum(end => end.x), ends.sum(end => end.y)).scale(1.0 / F64(ends.size))
+}
