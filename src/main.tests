@@ -261,3 +261,30 @@ test "ends that are scattered around a vertex are judged together" with scenario
       == CommandResult { stdout: "Locally foldable (1 interior vertex, none failing). {warning}" }
   })
 }
+
+test "a sliver is part of the crease that it carries on, and otherwise bad input" with scenarios {
+  with_tool(() => {
+    write_file(
+      "guided.cp",
+      "{cp_square}3 0 5 4.9998 5\n3 4.9998 5 5 5\n3 5 5 10 5\n3 5 0 5 5\n2 5 5 5 10\n"
+        + "4 4.9998 0 4.9998 10\n",
+    )
+
+    expect run_command("guided.cp")
+      == CommandResult { stdout: "Locally foldable (1 interior vertex, none failing). {warning}" }
+
+    start = "sheet 0,0 10,0 10,10 0,10\nvalley 0,5 4.9998,5\n"
+    expect run_command("", input: "{start}valley 4.9998,5 5,5\nvalley 5,5 10,5\nvalley 5,0 5,10\n")
+      == CommandResult {
+        exit_code: 1,
+        stdout: "vertex (5, 5) on lines 2, 3, 4, 5: "
+          + "mountains (0) and valleys (4) don't differ by two\n"
+          + "Cannot fold flat (1 interior vertex, 1 failing).\n",
+      }
+
+    expect is_refused(
+      run_command("", input: "{start}mountain 4.9998,5 5,5\nvalley 5,5 10,5\n"),
+      "too close",
+    )
+  })
+}
