@@ -1,0 +1,74 @@
+// Splits slivers off the creases of a drawing, and expects what's said of it when they're whole.
+import random
+import ./helpers { points_of, turned_and_rounded }
+import ./lattice { Line }
+import ./pattern { Crease, Pattern }
+import ./plane { Point, Segment, distance, point }
+import ./sheet { Sheet }
+import ./wedge { Fold }
+
+// Each piece keeps its crease's number in the hundreds of its own.
+fn split(crease: Crease, snap: F64, edit rng: random.Rng) -> List<Crease> {
+  var spots = [crease.segment.from] + cuts(crease.segment, snap, edit rng)
+  back = Segment { from: crease.segment.to, to: crease.segment.from }
+  spots += cuts(back, snap, edit rng).reversed() + [crease.segment.to]
+
+  var pieces = List<Crease>()
+  for at in 1..spots.size {
+    (from, to) = if rng.below(2) == 0 {
+      (spots[at - 1], spots[at])
+    } else {
+      (spots[at], spots[at - 1])
+    }
+
+    pieces.push(Crease { ..crease, line: crease.line + at, segment: Segment { from, to } })
+  }
+
+  pieces
+}
+
+// Up to three slivers from a segment's start. Some have no length, or less than the snap distance.
+fn cuts(segment: Segment, snap: F64, edit rng: random.Rng) -> List<Point> {
+  var spots = List<Point>(), length = 0.0
+  for _ in 0..rng.below(4) {
+    length += [0.0, 1.0, 2.9, 2.9][rng.below(4)] * rng.float() * snap
+    spots.push(turned_and_rounded(segment.at(length / segment.length()), 0.0))
+  }
+
+  spots
+}
+
+test "splitting slivers off its creases leaves a drawing's vertices and verdict as they were" (
+  drawn: List<(Fold, Line)>,
+  degrees: u8,
+  seed: u64,
+) {
+  var rng = random.new(seed), creases = List<Crease>()
+  turned = turned_and_rounded(_, F64(degrees))
+  sheet = Sheet(points_of("0,0 6,0 6,6 0,6").map(turned))
+  for (fold, line) in drawn {
+    from = turned(point(F64(line.x), F64(line.y)))
+    to = turned(point(F64(line.to_x), F64(line.to_y)))
+    creases.push(Crease { line: 100 * creases.size, fold, segment: Segment { from, to } })
+    if from == to or (Pattern(sheet, creases) fails _) { _ = creases.pop() }
+  }
+
+  var pieces = List<Crease>()
+  for crease in creases { pieces += split(crease, sheet.snap, edit rng) }
+  rng.shuffle(edit pieces)
+
+  (whole, pieced) = (Pattern(sheet, creases), Pattern(sheet, pieces))
+  expect pieced.sites.size == whole.sites.size
+  for site in whole.sites {
+    same = pieced.sites.first_where(other => distance(other.at, site.at) <= sheet.snap)
+      else panic("a vertex has moved")
+    expect Set.of(same.lines.map(line => line / 100 * 100)) == Set.of(site.lines)
+    expect same.vertex.wedges.size == site.vertex.wedges.size
+    expect (same.vertex.flaw(same.tolerance) is none) == (site.vertex.flaw(site.tolerance) is none)
+
+    // Every piece that reaches the vertex is named.
+    for piece in pieces {
+      if piece.segment.distance_to(site.at) < 0.5 * sheet.snap { expect same.lines.has(piece.line) }
+    }
+  }
+}
