@@ -6,6 +6,12 @@
   the ticket doesn't name that rule, and none of its cases has such a box. So the rule stands, and
   the command exits with 1 after "Cannot fold flat (1 interior vertex in the box, none failing). At
   least one vertex outside the box fails." To have a pass there, rule 6 has to change.
+- **Should a crease that's split into nothing but slivers be accepted?** A guide can do that to one
+  that's 3 to 6 margins long. Rule 13 suggests so, but no longer piece is left to carry on from, and
+  the ticket calls any other sliver bad input. So it's refused.
+- **Should a split piece that's just longer than a sliver join its crease too?** At the tip of a wedge
+  of 10 degrees, a piece of up to 5.7 margins lies on the next crease. If that has the opposite fold,
+  the pattern is refused as an overlap, though it's valid without the guide (rule 9).
 
 ## Rules that must always hold
 1. A vertex that breaks any of the four conditions never passes.
@@ -22,12 +28,16 @@
 11. No vertex outside the box is listed.
 12. Crease ends within the margin of a vertex are judged together, whichever way the drawing is turned
     or mirrored.
+13. A sliver that's split off a longer crease never gets a valid pattern refused.
 
 ## Other rules that a user would notice
 - Two creases of the same kind that overlap are one crease. A mountain that overlaps a valley makes
   the pattern invalid. A crease with both ends on another overlaps it, at whatever angle.
-- A crease that goes outside the sheet makes the pattern invalid, and so does one that's no longer
-  than 3/100,000 of the sheet's size. A sheet's size is the longer side of the box around it.
+- A crease that goes outside the sheet makes the pattern invalid. A sheet's size is the longer side of
+  the box around it.
+- A sliver may start up to one margin from its crease's end, but may not run back over the crease by
+  more. One that carries on from several creases joins the one whose joint is clearest of other
+  creases, and any that point the same way and are as well in line with it.
 - A sheet counts as convex if no dent is deeper than 1/100,000 of its size.
 - A crease that lies along the paper's edge is ignored.
 - A point where one straight crease is continued by another counts as a vertex with two creases.

@@ -72,6 +72,10 @@ prints
   a group that touches the edge, a group in which three creases end at exactly one point, and two
   joints in straight creases that run side by side. If such steps join ends that are over twice the
   margin apart, and not all on the edge, the pattern is refused as too strung out.
+- A piece that's no longer than three margins, even one with no length, is a sliver. It's part of a
+  longer crease of the same fold if it carries on from that crease's end, and stays within the margin
+  of its line. So may a row of slivers. Their joint isn't a vertex, and a failure at that end of the
+  crease names the slivers' lines too. Any other sliver is bad input.
 - Angles count as equal within 0.01 degrees. Rounding can turn short creases by more than that, so
   their vertex is allowed more, up to 1 degree. With six places, that starts where four creases are
   about 1/20 of the sheet's size, and covers them down to 1/1,500. A crease counts as rounded at the
@@ -115,7 +119,8 @@ index from 0, as in `vertex (2, 2) on edges 0, 5`.
   Together they must draw the whole outline of one convex sheet, and nothing else. A gap or a dent
   may be 1/100,000 of the sheet's size, which is the longer side of the box around them.
 - Guides aren't folded, make no vertex, and may be anywhere. A crease that the editor split at a guide
-  is two creases that meet there.
+  is two creases that meet there, unless one is a sliver. Close to the tip of a wedge that's under 20
+  degrees, a longer piece can lie within the margin of the next crease, and so overlap or meet it.
 - Vertices are found from the geometry, whichever points the file lists.
 
 patterns/fish-base.cp and patterns/map-fold.fold are two more examples.
@@ -198,6 +203,7 @@ Only tested:
   floating point. Turned and rounded drawings are followed from their text to their wedges, folds and
   verdict, and compared with exact geometry and with a model that stacks real layers of paper.
 - That ends which are scattered within the margin of a vertex are judged together, turned or mirrored.
+- That a sliver joins the crease that it was split off, and leaves the verdict as it was.
 - That every crease that was read goes on to be checked, unless it lies along the paper's edge.
 - Telling the edge from the interior and the outside. That's compared with exact geometry too, on
   blunt and sharp sheets, and next to their corners.

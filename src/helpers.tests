@@ -1,5 +1,6 @@
 import random
-import ./plane { Point, point }
+import ./pattern { Crease }
+import ./plane { Point, Segment, point }
 import ./wedge { Degrees, Fold, Wedge }
 
 // Reads a ring such as "M30 V90": a mountain, a 30 degree wedge, a valley and a 90 degree wedge.
@@ -15,6 +16,15 @@ pub fn points_of(text: Str) -> List<Point> {
   text.words().map(word => {
     numbers = word.split(',').map(part => part.to_float() else panic("a coordinate is a number"))
     point(numbers[0], numbers[1])
+  })
+}
+
+// Reads creases such as "M 0,0 10,10", and numbers them from 1.
+pub fn creases_of(texts: [Str]) -> List<Crease> {
+  List.filled_by(texts.size, at => {
+    ends = points_of(texts[at][1..])
+    fold: Fold = if texts[at].starts_with("M") { :mountain } else { :valley }
+    Crease { line: at + 1, fold, segment: Segment { from: ends[0], to: ends[1] } }
   })
 }
 

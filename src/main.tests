@@ -273,6 +273,16 @@ test "a sliver is part of the crease that it carries on, and otherwise bad input
     expect run_command("guided.cp")
       == CommandResult { stdout: "Locally foldable (1 interior vertex, none failing). {warning}" }
 
+    write_file(
+      "guided.fold",
+      `{"vertices_coords": [[0, 0], [4, 0], [4, 4], [0, 4], [2, 2], [1.99995, 1.99995]], `
+        + `"edges_vertices": [[0, 1], [1, 2], [2, 3], [3, 0], [4, 5], [0, 5]], `
+        + `"edges_assignment": ["B", "B", "B", "B", "M", "M"]}`,
+    )
+
+    expect run_command("guided.fold").stdout
+      .starts_with("vertex (2, 2) on edges 4, 5: the number of creases is odd (1)\n")
+
     start = "sheet 0,0 10,0 10,10 0,10\nvalley 0,5 4.9998,5\n"
     expect run_command("", input: "{start}valley 4.9998,5 5,5\nvalley 5,5 10,5\nvalley 5,0 5,10\n")
       == CommandResult {

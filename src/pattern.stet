@@ -3,6 +3,7 @@ import ./junctions { Junction, find_junctions }
 import ./plane { Point, Segment, distance }
 import ./rounding { possible_turn, tolerance_for }
 import ./sheet { Sheet }
+import ./slivers { WholeCrease, join_slivers }
 import ./vertex { Vertex }
 import ./wedge { Degrees, Fold, Tolerance, Wedge }
 
@@ -38,9 +39,6 @@ pub fn Pattern.new(take sheet: Sheet, creases: [Crease]) -> Pattern {
     if not sheet.contains(crease.segment.from) or not sheet.contains(crease.segment.to) {
       fail CreaseError.outside(crease.line)
     }
-
-    // Both ends of a shorter crease could snap to one point, and it would vanish.
-    if crease.segment.length() <= 3.0 * sheet.snap { fail CreaseError.too_short(crease.line) }
   }
 
   inner = inner_creases(sheet, creases)
@@ -49,7 +47,8 @@ pub fn Pattern.new(take sheet: Sheet, creases: [Crease]) -> Pattern {
     // This comes first because two creases may overlap all the way from edge to edge.
     arms = without_overlaps(arms_at(junction, inner, sheet), sheet.snap)
     if not sheet.is_interior(junction.at) { continue }
-    lines = junction.members.map(index => inner[index].line)
+    lines =
+      junction.members.flat_map(index => inner[index].lines_at(junction.at, sheet.snap)).sorted()
     tolerance = tolerance_for(arms.map(arm => arm.possible_turn))
     sites.push(Site { at: junction.at, lines, vertex: vertex_of(arms), tolerance })
   }
@@ -57,11 +56,11 @@ pub fn Pattern.new(take sheet: Sheet, creases: [Crease]) -> Pattern {
   Pattern { sheet, sites }
 }
 
-fn inner_creases(sheet: Sheet, creases: [Crease]) -> List<Crease> {
-  creases.filter(crease => not sheet.is_along_edge(crease.segment))
+fn inner_creases(sheet: Sheet, creases: [Crease]) -> List<WholeCrease> {
+  join_slivers(creases, sheet.snap).filter(crease => not sheet.is_along_edge(crease.segment))
 }
 
-fn junctions_of(creases: [Crease], sheet: Sheet) -> List<Junction> {
+fn junctions_of(creases: [WholeCrease], sheet: Sheet) -> List<Junction> {
   segments = creases.map(crease => crease.segment)
   find_junctions(segments, sheet.snap, ends => sheet.on_edge(ends)) catch e {
     fail CreaseError.strung_out(creases[e.segment].line)
@@ -79,7 +78,7 @@ data Arm {
   possible_turn: F64,
 }
 
-fn arms_at(junction: Junction, creases: [Crease], sheet: Sheet) -> List<Arm> {
+fn arms_at(junction: Junction, creases: [WholeCrease], sheet: Sheet) -> List<Arm> {
   var arms = List<Arm>()
   for index in junction.members {
     crease = creases[index]

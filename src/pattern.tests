@@ -1,15 +1,9 @@
-import ./helpers { points_of, ring_of }
+import ./helpers { creases_of, points_of, ring_of }
 import ./plane { point }
 
-// Takes creases such as "M 0,0 10,10", on a square that's 10 across.
+// The sheet is a square that's 10 across.
 fn pattern_of(texts: [Str]) -> Pattern {
-  creases = List.filled_by(texts.size, at => {
-    ends = points_of(texts[at][1..])
-    fold: Fold = if texts[at].starts_with("M") { :mountain } else { :valley }
-    Crease { line: at + 1, fold, segment: Segment { from: ends[0], to: ends[1] } }
-  })
-
-  Pattern(Sheet(points_of("0,0 10,0 10,10 0,10")), creases)
+  Pattern(Sheet(points_of("0,0 10,0 10,10 0,10")), creases_of(texts))
 }
 
 fn rings_of(texts: [Str]) -> List<List<Wedge>> {

@@ -51,6 +51,8 @@ pub fn Segment.span(self) -> Vec2<F64> { @to - @from }
 
 pub fn Segment.length(self) -> F64 { @span().length() }
 
+pub fn Segment.reversed(self) -> Segment { Segment { from: @to, to: @from } }
+
 // The point that's `fraction` of the way along.
 pub fn Segment.at(self, fraction: F64) -> Point { @from + @span().scale(fraction) }
 

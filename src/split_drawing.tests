@@ -2,7 +2,7 @@
 import random
 import ./helpers { points_of, turned_and_rounded }
 import ./lattice { Line }
-import ./pattern { Crease, Pattern }
+import ./pattern { Crease, Pattern, Site }
 import ./plane { Point, Segment, distance, point }
 import ./sheet { Sheet }
 import ./wedge { Fold }
@@ -10,8 +10,7 @@ import ./wedge { Fold }
 // Each piece keeps its crease's number in the hundreds of its own.
 fn split(crease: Crease, snap: F64, edit rng: random.Rng) -> List<Crease> {
   var spots = [crease.segment.from] + cuts(crease.segment, snap, edit rng)
-  back = Segment { from: crease.segment.to, to: crease.segment.from }
-  spots += cuts(back, snap, edit rng).reversed() + [crease.segment.to]
+  spots += cuts(crease.segment.reversed(), snap, edit rng).reversed() + [crease.segment.to]
 
   var pieces = List<Crease>()
   for at in 1..spots.size {
@@ -38,6 +37,8 @@ fn cuts(segment: Segment, snap: F64, edit rng: random.Rng) -> List<Point> {
   spots
 }
 
+fn passes(site: Site) -> Bool { site.vertex.flaw(site.tolerance) is none }
+
 test "splitting slivers off its creases leaves a drawing's vertices and verdict as they were" (
   drawn: List<(Fold, Line)>,
   degrees: u8,
@@ -57,18 +58,22 @@ test "splitting slivers off its creases leaves a drawing's vertices and verdict 
   for crease in creases { pieces += split(crease, sheet.snap, edit rng) }
   rng.shuffle(edit pieces)
 
-  (whole, pieced) = (Pattern(sheet, creases), Pattern(sheet, pieces))
-  expect pieced.sites.size == whole.sites.size
-  for site in whole.sites {
-    same = pieced.sites.first_where(other => distance(other.at, site.at) <= sheet.snap)
-      else panic("a vertex has moved")
-    expect Set.of(same.lines.map(line => line / 100 * 100)) == Set.of(site.lines)
-    expect same.vertex.wedges.size == site.vertex.wedges.size
-    expect (same.vertex.flaw(same.tolerance) is none) == (site.vertex.flaw(site.tolerance) is none)
+  (whole, pieced) = (Pattern(sheet, creases).sites, Pattern(sheet, pieces).sites)
+  expect pieced.all(other => whole.any(site => distance(other.at, site.at) < 0.001))
+  for site in whole {
+    near = pieced.filter(other => distance(other.at, site.at) < 0.001)
+    expect not near.is_empty() and near.all(passes) == passes(site)
 
-    // Every piece that reaches the vertex is named.
+    // Where all the creases fold one way, a sliver may carry on from two, and be part of either.
+    wedges = site.vertex.wedges
+    if wedges.size > 1 and wedges.all(wedge => wedge.fold == wedges[0].fold) { continue }
+
+    expect near.size == 1 and near[0].vertex.wedges.size == wedges.size
+    expect Set.of(near[0].lines.map(line => line / 100 * 100)) == Set.of(site.lines)
     for piece in pieces {
-      if piece.segment.distance_to(site.at) < 0.5 * sheet.snap { expect same.lines.has(piece.line) }
+      if piece.segment.distance_to(site.at) < 0.5 * sheet.snap {
+        expect near[0].lines.has(piece.line)
+      }
     }
   }
 }

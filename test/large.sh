@@ -15,6 +15,16 @@ BEGIN {
 "$PROGRAM" miura > out
 grep -qF 'Locally foldable (89,401 interior vertices, none failing)' out
 
+# The same, with a sliver split off the start of every crease.
+awk -F '[ ,]' 'NR == 1 { print; next }
+{
+  share = 0.008 * (NR % 10) / 10
+  joint = sprintf("%.9f,%.9f", $2 + share * ($4 - $2), $3 + share * ($5 - $3))
+  print $1, $2 "," $3, joint "\n" $1, joint, $4 "," $5
+}' miura > slivers
+"$PROGRAM" slivers > split
+cmp out split
+
 # The same fold on 128 by 128 cells of a sheet that's 1 across, turned by 17 degrees and written to
 # six places. Rounding takes three of its vertices past 0.01 degrees.
 awk 'function spot(x, y) { return sprintf("%.6f,%.6f", (x * c - y * s) / n, (x * s + y * c) / n) }

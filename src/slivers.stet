@@ -1,0 +1,153 @@
+// A sliver is a piece that's too short to be a crease. An editor leaves one if it splits a crease
+// close to its end, and this joins the two again.
+import ./grid { Grid }
+import ./pattern { Crease, CreaseError }
+import ./plane { Point, Segment, distance }
+import ./wedge { Fold }
+
+// A sliver's greatest length, in snap distances. Both ends of a crease that's this short could snap
+// to one point, and it would vanish.
+const max_length = 3.0
+
+// How much farther rounding can put one piece from a crease's line than another, in snap distances.
+const rounding = 0.25
+
+// A crease, whose `segment` reaches to the end of its slivers.
+pub data WholeCrease { line: Int, fold: Fold, segment: Segment, slivers: List<Sliver> = [] }
+
+// `joint` is where the crease that it's part of was drawn to end.
+pub data Sliver { line: Int, joint: Point, is_at_start: Bool }
+
+// The lines that draw the crease at a vertex, which may be twice `snap` from the ends that meet
+// there.
+pub fn WholeCrease.lines_at(self, vertex: Point, snap: F64) -> List<Int> {
+  var lines: List<Int> = [@line]
+  for sliver in @slivers {
+    added = Segment {
+      from: sliver.joint,
+      to: if sliver.is_at_start { @segment.from } else { @segment.to },
+    }
+
+    if added.distance_to(vertex) <= 2.0 * snap { lines.push(sliver.line) }
+  }
+
+  lines
+}
+
+// Fails if a sliver doesn't carry on from any crease. The pieces have to be on the sheet.
+pub fn join_slivers(pieces: [Crease], snap: F64) -> List<WholeCrease> {
+  require snap > 0.0
+
+  var creases =
+    pieces.map(piece => WholeCrease { line: piece.line, fold: piece.fold, segment: piece.segment })
+  if not pieces.any(piece => is_sliver(piece.segment, snap)) { return creases }
+
+  links = all_links(pieces, snap)
+  for index, piece in pieces {
+    if not is_sliver(piece.segment, snap) { continue }
+    rivals = links.get(index) else fail CreaseError.too_short(piece.line)
+    best = rivals.max_by(link => link.fit) else panic("a sliver is listed by its first link")
+
+    // Creases that overlap, or close a narrow wedge, come to the same place, so they share it.
+    for link in rivals {
+      if link.end.points_with(best.end) and link.stray <= best.stray + rounding * snap {
+        creases[link.end.crease].add(piece.line, link)
+      }
+    }
+  }
+
+  creases.filter(crease => not is_sliver(crease.segment, snap))
+}
+
+fn WholeCrease.add(edit self, line: Int, link: Link) {
+  end = link.end
+  @slivers.push(Sliver { line, joint: end.outward.to, is_at_start: end.is_start })
+
+  // A sliver that goes more across than along would only bend the crease.
+  edit tip = if end.is_start { @segment.from } else { @segment.to }
+  if end.beyond(link.tip) - end.aside(link.tip) > end.beyond(tip) - end.aside(tip) {
+    tip = link.tip
+  }
+}
+
+fn is_sliver(segment: Segment, snap: F64) -> Bool { segment.length() <= max_length * snap }
+
+// One end of the crease at a position. `outward` is that crease, pointing toward this end.
+data End { crease: Size, is_start: Bool, fold: Fold, outward: Segment }
+
+// How far a point is past the end. It's negative beside the crease.
+fn End.beyond(self, spot: Point) -> F64 {
+  @outward.span().dot(spot - @outward.to) / @outward.length()
+}
+
+fn End.aside(self, spot: Point) -> F64 { @outward.offset(spot).abs() }
+
+fn End.points_with(self, other: End) -> Bool { @outward.span().dot(other.outward.span()) > 0.0 }
+
+// How far a segment gets from the crease's line.
+fn End.stray(self, segment: Segment) -> F64 { max(@aside(segment.from), @aside(segment.to)) }
+
+// A sliver carries on from `end`, as far as `tip`, and gets `stray` from its line.
+//
+// Beside a vertex, it may also carry on backward from the crease across the vertex. But it was
+// split off where nothing else meets it. So `fit` is how far the joints on the way to it stay from
+// other creases, less how far it strays.
+data Link { end: End, tip: Point, stray: F64, fit: F64 }
+
+// The links of each sliver that has any, by its position.
+fn all_links(pieces: [Crease], snap: F64) -> Map<Size, List<Link>> {
+  grid = Grid(pieces.map(piece => piece.segment), reach: snap)
+  var links = Map<Size, List<Link>>()
+  for index, piece in pieces {
+    if is_sliver(piece.segment, snap) { continue }
+    for (is_start, outward) in [(true, piece.segment.reversed()), (false, piece.segment)] {
+      end = End { crease: index, is_start, fold: piece.fold, outward }
+      for sliver, link in links_from(end, pieces, grid, snap) {
+        links.get_or_insert(sliver, []).push(link)
+      }
+    }
+  }
+
+  links
+}
+
+// Follows the slivers that carry on from an end, and those that carry on from them.
+fn links_from(end: End, pieces: [Crease], grid: Grid, snap: F64) -> Map<Size, Link> {
+  var links = Map<Size, Link>()
+  var open: List<Link> = [Link { end, tip: end.outward.to, stray: 0.0, fit: snap }]
+  while open.pop() is some(last) {
+    for index in grid.near(last.tip) {
+      Crease { fold, segment, .. } = pieces[index]
+      if not is_sliver(segment, snap) or fold != end.fold or links.has(index) { continue }
+
+      is_forward = end.beyond(segment.from) <= end.beyond(segment.to)
+      Segment { from, to } = if is_forward { segment } else { segment.reversed() }
+      stray = end.stray(segment)
+      if distance(from, last.tip) > snap or end.beyond(from) < -snap or stray > snap { continue }
+
+      room = min(
+        end.room_at(last.tip, stray, pieces, grid, snap),
+        end.room_at(from, stray, pieces, grid, snap),
+      )
+      link = Link { end, tip: to, stray, fit: min(last.fit, room - stray) }
+      links[index] = link
+      if end.beyond(to) > end.beyond(last.tip) { open.push(link) }
+    }
+  }
+
+  links
+}
+
+// How far a joint is from every other crease, up to `snap`. Pieces of the same fold don't count if
+// they stray no farther than the sliver does, with a little extra for rounding.
+fn End.room_at(self, joint: Point, stray: F64, pieces: [Crease], grid: Grid, snap: F64) -> F64 {
+  var room = snap
+  for index in grid.near(joint) {
+    piece = pieces[index]
+    if piece.fold != @fold or @stray(piece.segment) > stray + rounding * snap {
+      room = min(room, piece.segment.distance_to(joint))
+    }
+  }
+
+  room
+}
