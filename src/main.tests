@@ -298,3 +298,20 @@ test "a sliver is part of the crease that it carries on, and otherwise bad input
     )
   })
 }
+
+test "creases along a side are ignored, even if it's split a little out of line" with scenarios {
+  with_tool(() => {
+    write_file(
+      "edge.cp",
+      "1 0 0 5 -0.00008\n1 5 -0.00008 10 0\n1 10 0 10 10\n1 10 10 0 10\n1 0 10 0 0\n"
+        + "2 0 0 10 0\n3 0 0 10 0\n",
+    )
+
+    write_file(
+      "edge.txt",
+      "sheet 0,0 5,-0.00008 10,0 10,10 0,10\nmountain 0,0 10,0\nvalley 0,0 10,0",
+    )
+    expect run_command(each("edge.cp", "edge.txt"))
+      == CommandResult { stdout: "Locally foldable (0 interior vertices, none failing). {warning}" }
+  })
+}
