@@ -198,6 +198,56 @@ test "listing more points along the sides leaves the same sheet, however they're
   }
 }
 
+// A place along the bottom side, and a height there. Both are in hundredths of their range.
+type Share = Int where 0 <= it <= 100
+data Bend { along: Share, up: Share }
+
+// The height of a path that goes from left to right.
+fn height_at(path: [Point], x: F64) -> F64 {
+  next = path[1..].find_where(spot => spot.x >= x) else panic("the path goes that far")
+  (left, right) = (path[next], path[next + 1])
+  left.y + (right.y - left.y) * (x - left.x) / (right.x - left.x)
+}
+
+test "a segment is along the edge just if it stays near it, however the side is divided" (
+  bends: List<Bend>,
+  start: Bend,
+  end: Bend,
+  degrees: u8,
+) {
+  if start.along == end.along { return }
+  turn = point(F64(degrees).to_radians().cos(), F64(degrees).to_radians().sin())
+  snap = Sheet(points_of("0,0 10,0 10,10 0,10").map(corner => corner.rotate(turn))).snap
+
+  // The side bulges, is dented, or does both.
+  lowest = each(-0.9, 0.0, -0.45)
+  var inner = bends.filter(bend => 0 < bend.along < 100).sorted_by(bend => bend.along)
+  inner.dedup_by(bend => bend.along)
+  bottom = points_of("0,0")
+    + inner.map(bend => point(F64(bend.along) / 10.0, (lowest + 0.009 * F64(bend.up)) * snap))
+    + points_of("10,0")
+
+  ends = [start, end].sorted_by(bend => bend.along).map(bend => {
+    x = F64(bend.along) / 10.0
+    point(x, height_at(bottom, x) + 0.018 * F64(bend.up - 50) * snap)
+  })
+
+  passed = bottom.filter(spot => ends[0].x <= spot.x <= ends[1].x)
+  gap = passed.map(spot => height_at(ends, spot.x) - spot.y).max() else 0.0
+  if (gap - snap).abs() < 0.001 * snap { return }  // Rounding decides these.
+
+  corners = (bottom + points_of("10,10 0,10")).map(corner => corner.rotate(turn))
+  pieces = List.filled_by(corners.size, at => Segment {
+    from: corners[(at + 1) % corners.size],
+    to: corners[at],
+  })
+
+  segment = Segment { from: ends[0].rotate(turn), to: ends[1].rotate(turn) }
+  for sheet in [Sheet(corners), Sheet.from_outline(pieces)] {
+    expect sheet.is_along_edge(segment) == (gap < snap)
+  }
+}
+
 test "a disc is a sheet, however finely it's drawn" {
   steps = each(100, 5000, 50_000)
   rim = List.filled_by(
