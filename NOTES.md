@@ -29,6 +29,7 @@
 12. Crease ends within the margin of a vertex are judged together, whichever way the drawing is turned
     or mirrored.
 13. A sliver that's split off a longer crease never gets a valid pattern refused.
+14. A crease along the paper's edge is ignored, however the boundary is split.
 
 ## Other rules that a user would notice
 - Two creases of the same kind that overlap are one crease. A mountain that overlaps a valley makes
@@ -39,7 +40,6 @@
   more. One that carries on from several creases joins the one whose joint is clearest of other
   creases, and any that point the same way and are as well in line with it.
 - A sheet counts as convex if no dent is deeper than 1/100,000 of its size.
-- A crease that lies along the paper's edge is ignored.
 - A point where one straight crease is continued by another counts as a vertex with two creases.
 - If one of the ends that are joined into a vertex is on the paper's edge, so is that vertex.
 - A crease passes through a vertex if it's within the margin of any of the ends that meet there.

@@ -76,6 +76,8 @@ prints
   longer crease of the same fold if it carries on from that crease's end, and stays within the margin
   of its line. So may a row of slivers. Their joint isn't a vertex, and a failure at that end of the
   crease names the slivers' lines too. Any other sliver is bad input.
+- A crease that stays within the margin of the edge all the way is ignored, however the list of corners
+  or the boundary divides that side.
 - Angles count as equal within 0.01 degrees. Rounding can turn short creases by more than that, so
   their vertex is allowed more, up to 1 degree. With six places, that starts where four creases are
   about 1/20 of the sheet's size, and covers them down to 1/1,500. A crease counts as rounded at the
@@ -206,7 +208,8 @@ Only tested:
 - That a sliver joins the crease that it was split off, and leaves the verdict as it was.
 - That every crease that was read goes on to be checked, unless it lies along the paper's edge.
 - Telling the edge from the interior and the outside. That's compared with exact geometry too, on
-  blunt and sharp sheets, and next to their corners.
+  blunt and sharp sheets, and next to their corners. So is telling whether a crease lies along a side
+  with bulges and dents.
 - That the default tolerance has room for rounded coordinates, and not much more. The proofs would
   allow anything from 0.01 to 1 degree. It's tested at six places, on creases down to 1/1,500 of the
   sheet. It's worked out for the worst rounding of up to six creases at a vertex, and with more, it

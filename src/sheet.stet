@@ -133,7 +133,19 @@ fn Sheet.is_near_a_side(self, point: Point) -> Bool {
   @sides.any(side => side.distance_to(point) <= @snap)
 }
 
-// True if the whole segment lies along one side.
+// True if no part of a segment on the sheet is in its interior.
 pub fn Sheet.is_along_edge(self, segment: Segment) -> Bool {
-  @hull.any(outer => is_along(segment, outer, @snap))
+  if @is_clear_of_edge(segment.from, 0.0) or @is_clear_of_edge(segment.to, 0.0) { return false }
+  if @hull.any(outer => is_along(segment, outer, @snap))
+      or @sides.any(side => side.covers(segment, @snap)) {
+    return true
+  }
+
+  if @is_interior(segment.from) or @is_interior(segment.to) { return false }
+
+  // It may follow several sides, so each half is tried by itself, until that's too short to matter.
+  middle = segment.at(0.5)
+  segment.length() <= 0.01 * @snap
+    or (@is_along_edge(Segment { from: segment.from, to: middle })
+      and @is_along_edge(Segment { from: middle, to: segment.to }))
 }

@@ -13,7 +13,7 @@ test "a point is inside, on the edge or outside, whichever way the corners go" {
   }
 }
 
-test "a segment is along the edge only if both ends are on the same side" {
+test "a segment is along a straight side only if both its ends are" {
   sheet = Sheet(points_of("0,0 10,0 10,10 0,10"))
   expect sheet.is_along_edge(Segment { from: point(2.0, 0.0), to: point(10.0, 0.0) })
   expect not sheet.is_along_edge(Segment { from: point(2.0, 0.0), to: point(10.0, 1.0) })
@@ -22,6 +22,13 @@ test "a segment is along the edge only if both ends are on the same side" {
   expect sheet.is_along_edge(Segment { from: near, to: near + point(5.0, 0.0) })
   expect not sheet.is_along_edge(Segment { from: near, to: point(7.0, 0.00011) })
   expect not sheet.is_along_edge(Segment { from: point(7.0, 0.00011), to: near })
+}
+
+test "a segment that cuts a corner isn't along the edge, unless it stays near it" {
+  sheet = Sheet(points_of("0,0 5,-0.0003 10,0 10,10 0,10"))
+  expect not sheet.is_along_edge(Segment { from: point(0.0, 0.0), to: point(10.0, 0.0) })
+  expect sheet.is_along_edge(Segment { from: point(3.5, -0.00021), to: point(6.5, -0.00021) })
+  expect not sheet.is_along_edge(Segment { from: point(9.9995, 10.0), to: point(10.0, 9.9995) })
 }
 
 test "an outline that isn't a sheet is refused" {
