@@ -315,3 +315,17 @@ test "creases along a side are ignored, even if it's split a little out of line"
       == CommandResult { stdout: "Locally foldable (0 interior vertices, none failing). {warning}" }
   })
 }
+
+const two_flaps = "sheet 0,0 20,0 20,4 0,4\nvalley 0,2 20,2\nvalley 5,0 5,2\nmountain 5,2 5,4\n"
+  + "valley 15,0 15,4\n"
+
+test "a second box is bad input" with scenarios {
+  with_tool(() => {
+    expect is_refused(run_command("--box 14,1,16,3 --box 4,1,6,3", input: two_flaps), "box")
+    expect run_command("--box 4,1,6,3", input: two_flaps) == CommandResult {
+      exit_code: 1,
+      stdout: "Cannot fold flat (1 interior vertex in the box, none failing). "
+        + "At least one vertex outside the box fails.\n",
+    }
+  })
+}
