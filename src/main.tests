@@ -329,3 +329,23 @@ test "a second box is bad input" with scenarios {
     }
   })
 }
+
+table Choice | words: Str {
+  left_box   | "--box 4,1,6,3"
+  right_box  | "--box=14,1,16,3"
+  tolerance  | "--tolerance 0.5"
+  format     | "--format text"
+}
+
+test "no box is ever dropped, and the other options may repeat" with scenarios {
+  chosen = [each(Choice.all), each(Choice.all), each(Choice.all)]
+  with_tool(() => {
+    result = run_command(chosen.map(choice => choice.words).join(" "), input: two_flaps)
+    if chosen.count(choice => choice is :left_box | :right_box) > 1 {
+      expect is_refused(result, "--box")
+    } else {
+      expect result.exit_code == 1
+      expect result.stdout.contains("vertex (15, 2)") == not chosen.has(:left_box)
+    }
+  })
+}
