@@ -43,6 +43,7 @@ prints
   may reach past the sheet, or miss it.
 - A vertex counts if it's no more than 1/100,000 of the sheet's size beyond the box, in x and in y. So
   a failure's position, given twice as in `--box 6,2,6,2`, picks out that vertex.
+- There can only be one box, so giving `--box` twice is bad input.
 - The box cuts nothing, and bad input outside it is still bad input.
 - "Locally foldable" and exit code 0 still mean that every vertex of the pattern passes. If the only
   failures are outside the box, the command exits with 1, and says so:

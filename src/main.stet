@@ -37,8 +37,20 @@ fn report_error(exit_code: u8, message: Str) -> u8 {
   io.report(exit_code, "flatfold: {system.unquoted_line(message)}")
 }
 
+// `cli.read` keeps only an option's last value. A list would get them all, but then the help would
+// say that the option can be repeated.
+fn count_boxes() -> Size {
+  args = Env.args()
+  options = args[..args.find_where(arg => arg == "--") else args.size]
+  options.count(arg => arg == "--box" or arg.starts_with("--box="))
+}
+
 fn main() -> u8 {
   options = cli.read<Options>("flatfold") catch e { return cli.report(e) }
+  if count_boxes() > 1 {
+    return cli.report(cli.invalid("flatfold", "--box may only be given once"))
+  }
+
   input = io.reader_or_stdin(options.file?.path()).read_all() catch e {
     return report_error(exit_bad_input, "{e}")
   }

@@ -322,6 +322,9 @@ const two_flaps = "sheet 0,0 20,0 20,4 0,4\nvalley 0,2 20,2\nvalley 5,0 5,2\nmou
 test "a second box is bad input" with scenarios {
   with_tool(() => {
     expect is_refused(run_command("--box 14,1,16,3 --box 4,1,6,3", input: two_flaps), "box")
+
+    write_file("--box", two_flaps)
+    expect run_command("--box 4,1,6,3 -- --box").exit_code == 1
     expect run_command("--box 4,1,6,3", input: two_flaps) == CommandResult {
       exit_code: 1,
       stdout: "Cannot fold flat (1 interior vertex in the box, none failing). "
