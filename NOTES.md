@@ -1,11 +1,6 @@
 # Notes
 
 ## Open questions about the spec
-- **May a box with no failures be called "Locally foldable" while a vertex outside it fails?** The
-  ticket for `--box` makes the report about the box alone, which suggests so. But rule 6 forbids it,
-  the ticket doesn't name that rule, and none of its cases has such a box. So the rule stands, and
-  the command exits with 1 after "Cannot fold flat (1 interior vertex in the box, none failing). At
-  least one vertex outside the box fails." To have a pass there, rule 6 has to change.
 - **Should a crease that's split into nothing but slivers be accepted?** A guide can do that to one
   that's 3 to 6 margins long. Rule 13 suggests so, but no longer piece is left to carry on from, and
   the ticket calls any other sliver bad input. So it's refused.
@@ -14,13 +9,18 @@
   the pattern is refused as an overlap, though it's valid without the guide (rule 9).
 
 ## Rules that must always hold
+The margin is 1/100,000 of the sheet's size.
+
 1. A vertex that breaks any of the four conditions never passes.
 2. A vertex that meets all four is never failed, even if its angles were rounded a little.
-3. No place where creases meet inside the sheet is overlooked, even where they only cross.
+3. No place where creases meet inside the sheet is overlooked, even where they only cross. But two
+   creases that both pass within the margin of a vertex meet there, even if they're so nearly parallel
+   that they really cross farther off.
 4. A point on the paper's edge is never judged.
 5. Every failure tells me which vertex it is, and gives a reason that's true of it.
 6. I'm told "locally foldable" just when every vertex passes, and always with the warning that the
-   whole sheet is unproven.
+   whole sheet is unproven. So a box with no failures gets "Cannot fold flat" and exit code 1 if a
+   vertex outside it fails.
 7. The same sheet and creases get the same verdict, vertices and reasons as text, .cp or FOLD.
 8. No crease in the pattern is silently dropped or given a guessed fold.
 9. Guides, and how the boundary is ordered or split, never change an answer.
@@ -44,6 +44,7 @@
 - If one of the ends that are joined into a vertex is on the paper's edge, so is that vertex.
 - A crease passes through a vertex if it's within the margin of any of the ends that meet there.
 - The loose end of a crease is a vertex with one crease, and fails.
+- Trailing zeros don't count as decimal places, so they never narrow the default tolerance.
 - The tolerance also applies to "no wider than either neighbor".
 - A line of a text or .cp pattern ends with LF, CR LF or CR.
 - A pattern with no interior vertex is locally foldable.

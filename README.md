@@ -60,11 +60,12 @@ prints
 
 - `sheet` lists the corners of any convex shape, in order. Its coordinates are in any unit, from
   -1000000 to 1000000, and it's at least 0.01 across.
+- The margin is 1/100,000 of the sheet's size. Points within it of each other, of a crease or of the
+  edge are taken to be on it. So on a sheet that's 1 across, write at least six decimal places.
 - `mountain` and `valley` give the two ends of a crease. You needn't split creases where they meet,
-  since vertices are found wherever they end, touch or cross.
-- Points within 1/100,000 of the sheet's size of each other, of a crease or of the edge are taken to
-  be on it. So on a sheet that's 1 across, write at least six decimal places. That distance is
-  called the margin below.
+  since vertices are found wherever they end, touch or cross. But two creases that both pass within
+  the margin of a vertex meet there, even if they're so nearly parallel that they really cross farther
+  off. That crossing isn't judged by itself.
 - Ends that are each within the margin of a vertex are judged together, though they may be twice that
   far apart. So a group of ends is one vertex if no two are over twice the margin apart, and no other
   end is that close to them. It's placed at an end that has the rest within the margin, or else at
@@ -83,7 +84,9 @@ prints
   their vertex is allowed more, up to 1 degree. With six places, that starts where four creases are
   about 1/20 of the sheet's size, and covers them down to 1/1,500. A crease counts as rounded at the
   last decimal place that any of its coordinates uses, and by no more than a millionth of the sheet's
-  size. So write its coordinates to the same place, and write more places for a stricter check.
+  size. So write its coordinates to the same place. Trailing zeros don't count, since they may be
+  padding, so 0.499900000000 is checked no more strictly than 0.4999. For a stricter check, use
+  `--tolerance`.
 - That default errs both ways. A real mistake within it passes, such as a kink of 0.9 degrees beside
   a piece that's 1/10,000 of the sheet, or a whole circle that's drawn as 2,000 creases. A good vertex
   can fail if its creases are 1/20,000 of the sheet, if 32 short ones are all rounded the worst way,

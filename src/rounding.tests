@@ -41,6 +41,12 @@ test "a short crease may only be as far off as its digits explain" {
   expect not passes(kinked("00003"), 0.01)
 }
 
+test "trailing zeros don't make the check stricter, but a tolerance does" {
+  zeros = each("", "00000000")
+  text = "{square}\nvalley 0,0.5 0.4999{zeros},0.5\nvalley 0.4999{zeros},0.5 0.5,0.5\nvalley 0.5,0.5 1,0.507"
+  expect passes(text) and not passes(text, 0.01)
+}
+
 test "a drawing in round numbers isn't taken to be roughly rounded" {
   expect not passes("sheet 0,0 400,0 400,4 0,4\nvalley 0,2 1,2\nvalley 1,2 400,3")
 }
