@@ -243,7 +243,8 @@ outline grows with its corners times its pieces, and takes 2 s on a disc of 20,0
 
 The work at a vertex grows with the square of its creases, and 5,000 that end there take about 0.4
 s. If they're drawn as 2,500 lines that cross there, they take about 3 s and 350 MB. One crease
-that's repeated 5,000 times takes 6 s.
+that's repeated 5,000 times takes 6 s. If a guide leaves slivers of half the creases at one vertex,
+joining them grows with the cube: 0.04 s for 200 creases, and 30 s for 2,000.
 
 If the final test gets stuck among wedges that differ by about the tolerance, it has to search the
 other orders, and that can grow with the cube: 0.3 s for 500 creases at one vertex, and 30 s for
