@@ -27,7 +27,7 @@ The margin is 1/100,000 of the sheet's size.
 10. Every failing vertex in a box is listed, with the very line that it gets without the box.
 11. No vertex outside the box is listed.
 12. Crease ends within the margin of a vertex are judged together, whichever way the drawing is turned
-    or mirrored.
+    or mirrored. README.md gives the limit where other ends or the edge are close by.
 13. A sliver that's split off a longer crease never gets a valid pattern refused.
 14. A crease along the paper's edge is ignored, however the boundary is split.
 

@@ -73,10 +73,11 @@ prints
 - Otherwise, ends only join if steps of up to one margin lead from one to the other. The same goes for
   a group that touches the edge, a group in which three creases end at exactly one point, and two
   joints in straight creases that run side by side. If such steps join ends that are over twice the
-  margin apart, and not all on the edge, the pattern is refused as too strung out.
+  margin apart, and not all on the edge, the pattern is refused as too strung out. So keep different
+  vertices over four margins apart, if they're loosely drawn.
 - A piece that's no longer than three margins, even one with no length, is a sliver. It's part of a
   longer crease of the same fold if it carries on from that crease's end, and stays within the margin
-  of its line. So may a row of slivers. Their joint isn't a vertex, and a failure at that end of the
+  of its line. So is a row of such slivers. Their joint isn't a vertex, and a failure at that end of the
   crease names the slivers' lines too. Any other sliver is bad input.
 - A crease that stays within the margin of the edge all the way is ignored, however the list of corners
   or the boundary divides that side.

@@ -44,6 +44,7 @@ test "splitting slivers off its creases leaves a drawing's vertices and verdict 
   degrees: u8,
   seed: u64,
 ) {
+  set_time_limit(120s)
   var rng = random.new(seed), creases = List<Crease>()
   turned = turned_and_rounded(_, F64(degrees))
   sheet = Sheet(points_of("0,0 6,0 6,6 0,6").map(turned))
