@@ -6,6 +6,7 @@ const fish_base_cp: [u8] = embed "../patterns/fish-base.cp"
 const map_fold: [u8] = embed "../patterns/map-fold.fold"
 const mistakes: [u8] = embed "../patterns/mistakes.txt"
 const square = "sheet 0,0 1,0 1,1 0,1\n"
+const large_square = "sheet 0,0 10,0 10,10 0,10\n"
 const cp_square = "1 0 0 10 0\n1 10 0 10 10\n1 10 10 0 10\n1 0 10 0 0\n"
 const warning = "The whole sheet is unproven: distant layers might still collide.\n"
 
@@ -283,7 +284,7 @@ test "a sliver is part of the crease that it carries on, and otherwise bad input
     expect run_command("guided.fold").stdout
       .starts_with("vertex (2, 2) on edges 4, 5: the number of creases is odd (1)\n")
 
-    start = "sheet 0,0 10,0 10,10 0,10\nvalley 0,5 4.9998,5\n"
+    start = "{large_square}valley 0,5 4.9998,5\n"
     expect run_command("", input: "{start}valley 4.9998,5 5,5\nvalley 5,5 10,5\nvalley 5,0 5,10\n")
       == CommandResult {
         exit_code: 1,
@@ -296,6 +297,54 @@ test "a sliver is part of the crease that it carries on, and otherwise bad input
       run_command("", input: "{start}mountain 4.9998,5 5,5\nvalley 5,5 10,5\n"),
       "too close",
     )
+  })
+}
+
+test "a failure names a sliver once, however many ends it carries on from" with scenarios {
+  with_tool(() => {
+    ending = "Cannot fold flat (1 interior vertex, 1 failing).\n"
+    input = "{large_square}valley 0,5 4.99998,5\nvalley 4.99998,5 5,5\nvalley 0,0 5,5\n"
+      + "mountain 5,5 10,5\n"
+    expect run_command("", input: input) == CommandResult {
+      exit_code: 1,
+      stdout: "vertex (5, 5) on lines 2, 3, 4, 5: the number of creases is odd (3)\n{ending}",
+    }
+
+    write_file(
+      "guided.cp",
+      "{cp_square}3 0 5 4.99998 5\n3 4.99998 5 5 5\n3 0 0 4.99998 4.99998\n3 4.99998 4.99998 5 5\n"
+        + "3 5 5 10 0\n2 5 5 5 10\n4 4.99998 0 4.99998 10\n",
+    )
+
+    expect run_command("guided.cp") == CommandResult {
+      exit_code: 1,
+      stdout: "vertex (5, 5) on lines 5, 6, 7, 8, 9, 10: no wedge can be folded away with 4 creases "
+        + "left: the narrowest (45 degrees) lies between two valleys\n{ending}",
+    }
+
+    write_file(
+      "point.fold",
+      `{"vertices_coords": [[0, 0], [10, 0], [10, 10], [0, 10], [5, 5], [0, 5], [5, 0]], `
+        + `"edges_vertices": [[0, 1], [1, 2], [2, 3], [3, 0], [5, 4], [0, 4], [6, 4], [4, 4]], `
+        + `"edges_assignment": ["B", "B", "B", "B", "M", "M", "M", "M"]}`,
+    )
+
+    expect run_command("point.fold") == CommandResult {
+      exit_code: 1,
+      stdout: "vertex (5, 5) on edges 4, 5, 6, 7: the number of creases is odd (3)\n{ending}",
+    }
+  })
+}
+
+test "both lines that draw one crease are named, and the sliver that they share once"
+    with scenarios {
+  with_tool(() => {
+    input = "{large_square}valley 0,5 4.9998,5\nvalley 0,5 4.9998,5\nvalley 4.9998,5 5,5\n"
+    expect run_command("--box 5,5,5,5", input: input) == CommandResult {
+      exit_code: 1,
+      stdout: "vertex (5, 5) on lines 2, 3, 4: the number of creases is odd (1)\n"
+        + "Cannot fold flat (1 interior vertex in the box, 1 failing).\n",
+    }
   })
 }
 
