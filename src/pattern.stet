@@ -16,8 +16,16 @@ pub type Numbering = line | edge
 // A vertex, with where it is, the creases that reach it, and a tolerance for their rounding.
 pub data Site { at: Point, lines: List<Int>, vertex: Vertex, tolerance: Tolerance }
 
+// Each line is greater than all those before it, so none is there twice.
+pub spec fn ascend_without_repeats(lines: [Int]) -> Bool {
+  every at, line in lines {
+    every earlier in 0..at { lines[earlier] < line }
+  }
+}
+
 pub type Pattern { pub readonly sheet: Sheet, pub readonly sites: List<Site> }
   claim every site in @sites { @sheet.is_interior(site.at) }
+  claim every site in @sites { ascend_without_repeats(site.lines) }
 
 pub type CreaseError =
   | outside(line: Int)

@@ -1,5 +1,5 @@
 // Judges every interior vertex of a pattern.
-import ./pattern { Pattern, Site }
+import ./pattern { Pattern, Site, ascend_without_repeats }
 import ./plane { Point }
 import ./vertex { Flaw, is_true_of, meets_every_condition }
 import ./wedge { Tolerance }
@@ -38,6 +38,10 @@ pub fn check(pattern: Pattern, tolerance: Tolerance? = none) -> Verdict {
       }
       // and none is on the paper's edge.
       and every failure in failures { pattern.sheet.is_interior(failure.at) }
+  }
+
+  claim if result is :not_foldable(failures) {
+    every failure in failures { ascend_without_repeats(failure.lines) }
   }
 
   failures = pattern.sites.filter_map(site => {
