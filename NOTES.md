@@ -30,6 +30,7 @@ The margin is 1/100,000 of the sheet's size.
     or mirrored. README.md gives the limit where other ends or the edge are close by.
 13. A sliver that's split off a longer crease never gets a valid pattern refused.
 14. A crease along the paper's edge is ignored, however the boundary is split.
+15. A failure names every line or edge whose crease reaches its vertex, and names each just once.
 
 ## Other rules that a user would notice
 - Two creases of the same kind that overlap are one crease. A mountain that overlaps a valley makes

@@ -22,6 +22,8 @@ reach it, and the first condition that it breaks:
     vertex (16, 2) on lines 3, 16, 17, 18, 19: no wedge can be folded away with 4 creases left: the narrowest (26.565051 degrees) lies between two mountains
     Cannot fold flat (4 interior vertices, 4 failing).
 
+Each line is named once, in ascending order. Two lines that draw the same crease are both named.
+
 A file whose name ends in `.cp` or `.fold`, in any letter case, is read in that format, and any other
 as text. With no file, it reads text from standard input. `--format cp`, `--format fold` or
 `--format text` overrides those. It exits with 0 if the pattern is locally foldable, 1 if a vertex
@@ -188,6 +190,7 @@ so **the verdict on a drawing isn't proved**:
   same fold. The rest keep their folds, and the wedges are the angles between them.
 - The verdict is locally foldable if and only if each of those vertices meets the conditions. Otherwise
   it lists each one that doesn't with a true reason, and no other.
+- A failure's lines or edges are in ascending order, and none is there twice.
 - The report starts with "Locally foldable" if and only if that's the verdict, and then it ends with the
   warning about the whole sheet. That holds with a box too.
 

@@ -55,8 +55,7 @@ pub fn Pattern.new(take sheet: Sheet, creases: [Crease]) -> Pattern {
     // This comes first because two creases may overlap all the way from edge to edge.
     arms = without_overlaps(arms_at(junction, inner, sheet), sheet.snap)
     if not sheet.is_interior(junction.at) { continue }
-    lines =
-      junction.members.flat_map(index => inner[index].lines_at(junction.at, sheet.snap)).sorted()
+    lines = lines_at(junction, inner, sheet.snap)
     tolerance = tolerance_for(arms.map(arm => arm.possible_turn))
     sites.push(Site { at: junction.at, lines, vertex: vertex_of(arms), tolerance })
   }
@@ -73,6 +72,19 @@ fn junctions_of(creases: [WholeCrease], sheet: Sheet) -> List<Junction> {
   find_junctions(segments, sheet.snap, ends => sheet.on_edge(ends)) catch e {
     fail CreaseError.strung_out(creases[e.segment].line)
   }
+}
+
+// The lines that draw a junction's creases. Several of those may share one sliver.
+fn lines_at(junction: Junction, creases: [WholeCrease], snap: F64) -> List<Int> {
+  claim ascend_without_repeats(result)
+
+  // No crease goes unnamed, even if another line draws it too.
+  claim every index in junction.members { result.has(creases[index].line) }
+
+  var lines = junction.members.flat_map(index => creases[index].lines_at(junction.at, snap))
+  lines.sort()
+  lines.dedup()
+  lines
 }
 
 // The part of a crease that leads away from a junction. A crease that passes through has two.
