@@ -348,6 +348,19 @@ test "both lines that draw one crease are named, and the sliver that they share 
   })
 }
 
+test "slivers that pass through a loosely drawn vertex are named" with scenarios {
+  with_tool(() => {
+    input = "{large_square}mountain 0,10 4.99999,5.00028\nmountain 10,10 5.00001,5.00028\n"
+      + "mountain 5,10 5,5.00009\nvalley 0,5 4.9998,5\nvalley 4.9998,5 5,5\n"
+      + "valley 5,5 5.00028,5\n"
+    expect run_command("", input: input).stdout.lines() == [
+      "vertex (5, 5.00021667) on lines 2, 3, 4, 5, 6, 7: the number of creases is odd (5)",
+      "vertex (5.00028, 5) on lines 5, 6, 7: the number of creases is odd (1)",
+      "Cannot fold flat (2 interior vertices, 2 failing).",
+    ]
+  })
+}
+
 test "creases along a side are ignored, even if it's split a little out of line" with scenarios {
   with_tool(() => {
     write_file(
