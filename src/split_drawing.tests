@@ -78,3 +78,49 @@ test "splitting slivers off its creases leaves a drawing's vertices and verdict 
     }
   }
 }
+
+// Mountains come down from the top edge, and end within `snap` of a point that's just above 3,3.
+fn loose_fan(snap: F64, edit rng: random.Rng) -> List<Crease> {
+  middle = point(3.0, 3.0 + 2.2 * snap * rng.float())
+  var creases = List<Crease>()
+  for at in 1..=2 + rng.below(4) {
+    radians = (360.0 * rng.float()).to_radians()
+    end = middle + point(radians.cos(), radians.sin()).scale(0.999 * snap)
+    segment = Segment { from: point(F64(at), 6.0), to: end }
+    creases.push(Crease { line: at, fold: :mountain, segment })
+  }
+
+  creases
+}
+
+// A valley from the left edge, whose row of slivers runs through 3,3 and ends well beyond it.
+fn valley_with_row(snap: F64, edit rng: random.Rng) -> List<Crease> {
+  var pieces = List<Crease>(), from = point(0.0, 3.0), to = point(3.0 - 5.0 * snap, 3.0)
+  while from.x < 3.0 + 5.0 * snap {
+    pieces.push(Crease { line: 100 + pieces.size, fold: :valley, segment: Segment { from, to } })
+    from = to
+    to.x += (0.1 + 2.8 * rng.float()) * snap
+  }
+
+  pieces
+}
+
+test "a loose vertex names every piece that reaches it, and none of a crease that misses it" (
+  seed: u64,
+) {
+  set_time_limit(120s)
+  var rng = random.new(seed)
+  sheet = Sheet(points_of("0,0 6,0 6,6 0,6"))
+  for _ in 0..20 {
+    fan = loose_fan(sheet.snap, edit rng)
+    pieces = fan + valley_with_row(sheet.snap, edit rng)
+    reaching = pieces
+      .filter(piece => fan.any(ray => piece.segment.distance_to(ray.segment.to) <= sheet.snap))
+      .map(piece => piece.line)
+
+    sites = Pattern(sheet, pieces).sites
+    site = sites.min_by(site => distance(site.at, point(3.0, 3.0))) else panic("the fan ends there")
+    expect reaching.all(line => site.lines.has(line))
+    if reaching.size == fan.size { expect site.lines == reaching }
+  }
+}
