@@ -361,6 +361,20 @@ test "slivers that pass through a loosely drawn vertex are named" with scenarios
   })
 }
 
+test "pieces that reach a vertex are named, even if their joined crease misses it" with scenarios {
+  with_tool(() => {
+    start = "{large_square}valley 0,5 5,5\n"
+    input = "{start}valley 5,5 5.0002,5.00009\nmountain 4,0 4,4.99995\n"
+    expect run_command("--box 4,5,4,5", input: input).stdout
+      .starts_with("vertex (4, 4.99995) on lines 2, 4: the number of creases is odd (1)\n")
+
+    wavy = "{start}valley 5,5 5.0002,4.99995\nvalley 5.0002,4.99995 5.0004,5\n"
+      + "valley 5.0004,5 5.0006,5.00009\nmountain 5.0002,0 5.0002,4.99995\n"
+    expect run_command("", input: wavy).stdout
+      .starts_with("vertex (5.0002, 4.99995) on lines 3, 4, 6: the number of creases is odd (1)\n")
+  })
+}
+
 test "creases along a side are ignored, even if it's split a little out of line" with scenarios {
   with_tool(() => {
     write_file(
