@@ -124,3 +124,37 @@ test "a loose vertex names every piece that reaches it, and none of a crease tha
     if reaching.size == fan.size { expect site.lines == reaching }
   }
 }
+
+// A valley from the left edge, and a row of slivers that wander within `snap` of its line.
+fn valley_with_wavy_row(snap: F64, edit rng: random.Rng) -> List<Crease> {
+  var pieces = List<Crease>(), from = point(0.0, 3.0), to = point(3.0, 3.0)
+  for line in 100..102 + rng.below(5) {
+    pieces.push(Crease { line, fold: :valley, segment: Segment { from, to } })
+    from = to
+    to = point(to.x + (0.5 + 1.5 * rng.float()) * snap, 3.0 + (2.0 * rng.float() - 1.0) * snap)
+  }
+
+  pieces
+}
+
+test "a vertex names every piece that reaches it, however slivers bend their crease" (seed: u64) {
+  set_time_limit(120s)
+  var rng = random.new(seed)
+  sheet = Sheet(points_of("0,0 6,0 6,6 0,6"))
+  for _ in 0..20 {
+    valley = valley_with_wavy_row(sheet.snap, edit rng)
+    beside = valley[rng.below(valley.size)].segment.at(0.1 + 0.9 * rng.float())
+    end = beside - point(0.0, 4.0 * rng.float() * sheet.snap)
+    pieces = valley
+      + [Crease { line: 1, fold: :mountain, segment: Segment { from: point(2.0, 0.0), to: end } }]
+
+    sites = Pattern(sheet, pieces).sites.filter(site => site.lines.has(1))
+    site = sites.min_by(site => distance(site.at, end)) else panic("the mountain ends there")
+    for piece in pieces {
+      if piece.segment.distance_to(end) <= sheet.snap { expect site.lines.has(piece.line) }
+    }
+
+    // The valley's tip may be `snap` below its line, and joins an end that's twice that from it.
+    if end.y < 3.0 - 3.01 * sheet.snap { expect site.lines == [1] }
+  }
+}
