@@ -44,6 +44,8 @@ The margin is 1/100,000 of the sheet's size.
 - A point where one straight crease is continued by another counts as a vertex with two creases.
 - If one of the ends that are joined into a vertex is on the paper's edge, so is that vertex.
 - A crease passes through a vertex if it's within the margin of any of the ends that meet there.
+- A crease and its slivers are judged as one straight crease, from tip to tip. If that misses a vertex
+  that one of its pieces reaches, the failure names the piece but doesn't count it as a crease.
 - The loose end of a crease is a vertex with one crease, and fails.
 - Trailing zeros don't count as decimal places, so they never narrow the default tolerance.
 - The tolerance also applies to "no wider than either neighbor".

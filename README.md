@@ -214,6 +214,8 @@ Only tested:
   verdict, and compared with exact geometry and with a model that stacks real layers of paper.
 - That ends which are scattered within the margin of a vertex are judged together, turned or mirrored.
 - That a sliver joins the crease that it was split off, and leaves the verdict as it was.
+- That a failure names every line or edge that reaches its vertex, including slivers in a wavy row or
+  beside scattered ends.
 - That every crease that was read goes on to be checked, unless it lies along the paper's edge.
 - Telling the edge from the interior and the outside. That's compared with exact geometry too, on
   blunt and sharp sheets, and next to their corners. So is telling whether a crease lies along a side

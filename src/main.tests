@@ -375,6 +375,15 @@ test "pieces that reach a vertex are named, even if their joined crease misses i
   })
 }
 
+test "a crease along the edge isn't named, even if it's close to a vertex" with scenarios {
+  with_tool(() => {
+    sliver = each("", "valley 10,0.00008 10,0.00008\n")
+    input = "{large_square}valley 0,0.00008 10,0.00008\nmountain 5,10 5,0.00015\n{sliver}"
+    expect run_command("", input: input).stdout
+      .starts_with("vertex (5, 0.00015) on line 3: the number of creases is odd (1)\n")
+  })
+}
+
 test "creases along a side are ignored, even if it's split a little out of line" with scenarios {
   with_tool(() => {
     write_file(

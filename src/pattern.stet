@@ -3,7 +3,7 @@ import ./junctions { Junction, find_junctions }
 import ./plane { Point, Segment, distance }
 import ./rounding { possible_turn, tolerance_for }
 import ./sheet { Sheet }
-import ./slivers { WholeCrease, join_slivers }
+import ./slivers { Drawing, WholeCrease, join_slivers }
 import ./vertex { Vertex }
 import ./wedge { Degrees, Fold, Tolerance, Wedge }
 
@@ -36,7 +36,7 @@ pub type CreaseError =
 pub fn Pattern.new(take sheet: Sheet, creases: [Crease]) -> Pattern {
   // Every junction that's found in the interior becomes a site.
   claim if succeeds {
-    every junction in junctions_of(inner_creases(sheet, creases), sheet) {
+    every junction in junctions_of(inner_creases(sheet, Drawing(creases, sheet.snap)), sheet) {
       if result.sheet.is_interior(junction.at) {
         any site in result.sites { identical(site.at, junction.at) }
       }
@@ -49,13 +49,14 @@ pub fn Pattern.new(take sheet: Sheet, creases: [Crease]) -> Pattern {
     }
   }
 
-  inner = inner_creases(sheet, creases)
+  drawing = Drawing(creases, sheet.snap)
+  inner = inner_creases(sheet, drawing)
   var sites = List<Site>()
   for junction in junctions_of(inner, sheet) {
     // This comes first because two creases may overlap all the way from edge to edge.
     arms = without_overlaps(arms_at(junction, inner, sheet), sheet.snap)
     if not sheet.is_interior(junction.at) { continue }
-    lines = lines_at(junction, inner, sheet.snap)
+    lines = lines_at(junction, inner, drawing, sheet)
     tolerance = tolerance_for(arms.map(arm => arm.possible_turn))
     sites.push(Site { at: junction.at, lines, vertex: vertex_of(arms), tolerance })
   }
@@ -63,8 +64,8 @@ pub fn Pattern.new(take sheet: Sheet, creases: [Crease]) -> Pattern {
   Pattern { sheet, sites }
 }
 
-fn inner_creases(sheet: Sheet, creases: [Crease]) -> List<WholeCrease> {
-  join_slivers(creases, sheet.snap).filter(crease => not sheet.is_along_edge(crease.segment))
+fn inner_creases(sheet: Sheet, drawing: Drawing) -> List<WholeCrease> {
+  join_slivers(drawing).filter(crease => not sheet.is_along_edge(crease.segment))
 }
 
 fn junctions_of(creases: [WholeCrease], sheet: Sheet) -> List<Junction> {
@@ -74,17 +75,33 @@ fn junctions_of(creases: [WholeCrease], sheet: Sheet) -> List<Junction> {
   }
 }
 
-// The lines that draw a junction's creases. Several of those may share one sliver.
-fn lines_at(junction: Junction, creases: [WholeCrease], snap: F64) -> List<Int> {
+// The lines that draw a junction's creases, and any other piece that reaches it. One line can be
+// found several times, as when two creases share a sliver.
+fn lines_at(
+  junction: Junction,
+  creases: [WholeCrease],
+  drawing: Drawing,
+  sheet: Sheet,
+) -> List<Int> {
   claim ascend_without_repeats(result)
 
   // No crease goes unnamed, even if another line draws it too.
   claim every index in junction.members { result.has(creases[index].line) }
 
-  var lines = junction.members.flat_map(index => creases[index].lines_at(junction.at, snap))
-  lines.sort()
-  lines.dedup()
-  lines
+  known =
+    each_once(junction.members.flat_map(index => creases[index].lines_at(junction.at, sheet.snap)))
+  missed =
+    drawing.missed_at(junction.spots, known).filter(piece => not sheet.is_along_edge(piece.segment))
+  if missed.is_empty() { known } else { each_once(known + missed.map(piece => piece.line)) }
+}
+
+fn each_once(take lines: List<Int>) -> List<Int> {
+  claim ascend_without_repeats(result)
+  claim every line in lines { result.has(line) }
+
+  var ordered = lines.sorted()
+  ordered.dedup()
+  ordered
 }
 
 // The part of a crease that leads away from a junction. A crease that passes through has two.

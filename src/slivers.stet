@@ -34,15 +34,46 @@ pub fn WholeCrease.lines_at(self, vertex: Point, snap: F64) -> List<Int> {
   lines
 }
 
-// Fails if a sliver doesn't carry on from any crease. The pieces have to be on the sheet.
-pub fn join_slivers(pieces: [Crease], snap: F64) -> List<WholeCrease> {
+// The creases as they were drawn. They only have a grid if there's a sliver among them.
+pub type Drawing { pieces: [Crease], snap: F64, grid: Grid? }
+
+// The pieces have to be on the sheet.
+pub fn Drawing.new(pieces: [Crease], snap: F64) -> Drawing {
   require snap > 0.0
 
+  if not pieces.any(piece => is_sliver(piece.segment, snap)) {
+    return Drawing { pieces, snap, grid: none }
+  }
+
+  Drawing { pieces, snap, grid: Grid(pieces.map(piece => piece.segment), reach: snap) }
+}
+
+// Joining straightens a crease, so a piece can reach a spot that its whole crease misses. This
+// finds those that reach any of the spots, other than the `known` lines, which have to be in order.
+pub fn Drawing.missed_at(self, spots: [Point], known: [Int]) -> List<Crease> {
+  grid = @grid else return []
+  var missed = List<Crease>()
+  for spot in spots {
+    for index in grid.near(spot) {
+      piece = @pieces[index]
+      if piece.segment.distance_to(spot) <= @snap
+          and known.get(known.partition_point(line => line < piece.line)) != piece.line {
+        missed.push(piece)
+      }
+    }
+  }
+
+  missed
+}
+
+// Fails if a sliver doesn't carry on from any crease.
+pub fn join_slivers(drawing: Drawing) -> List<WholeCrease> {
+  (pieces, snap) = (drawing.pieces, drawing.snap)
   var creases =
     pieces.map(piece => WholeCrease { line: piece.line, fold: piece.fold, segment: piece.segment })
-  if not pieces.any(piece => is_sliver(piece.segment, snap)) { return creases }
+  grid = drawing.grid else return creases
 
-  links = all_links(pieces, snap)
+  links = all_links(pieces, grid, snap)
   for index, piece in pieces {
     if not is_sliver(piece.segment, snap) { continue }
     rivals = links.get(index) else fail CreaseError.too_short(piece.line)
@@ -95,8 +126,7 @@ fn End.stray(self, segment: Segment) -> F64 { max(@aside(segment.from), @aside(s
 data Link { end: End, tip: Point, stray: F64, fit: F64 }
 
 // The links of each sliver that has any, by its position.
-fn all_links(pieces: [Crease], snap: F64) -> Map<Size, List<Link>> {
-  grid = Grid(pieces.map(piece => piece.segment), reach: snap)
+fn all_links(pieces: [Crease], grid: Grid, snap: F64) -> Map<Size, List<Link>> {
   var links = Map<Size, List<Link>>()
   for index, piece in pieces {
     if is_sliver(piece.segment, snap) { continue }

@@ -4,7 +4,10 @@ import ./plane { point }
 
 const snap = 0.0001
 
-fn joined(texts: [Str]) -> List<WholeCrease> { join_slivers(creases_of(texts), snap) }
+fn joined(texts: [Str]) -> List<WholeCrease> {
+  pieces = creases_of(texts)
+  join_slivers(Drawing(pieces, snap))
+}
 
 fn ends_of(texts: [Str]) -> List<Point> {
   joined(texts).flat_map(crease => [crease.segment.from, crease.segment.to])
