@@ -1,12 +1,16 @@
 # Notes
 
 ## Open questions about the spec
-- **Should a crease that's split into nothing but slivers be accepted?** A guide can do that to one
-  that's 3 to 6 margins long. Rule 13 suggests so, but no longer piece is left to carry on from, and
-  the ticket calls any other sliver bad input. So it's refused.
-- **Should a split piece that's just longer than a sliver join its crease too?** At the tip of a wedge
-  of 10 degrees, a piece of up to 5.7 margins lies on the next crease. If that has the opposite fold,
-  the pattern is refused as an overlap, though it's valid without the guide (rule 9).
+- **Should a split piece that lies on a crease of the same fold be bad input too?** The owner settled
+  the opposite fold (rule 9). With the same fold, the two count as one crease there, so a good vertex
+  fails with an odd count. That's left as it is, since verdicts were to stay. It happens to this good
+  pattern if its last crease is split at 5.0004,5.000064:
+
+      sheet 0,0 10,0 10,10 0,10
+      mountain 5,5 10,5
+      mountain 5,5 0,5
+      valley 5,5 10,4.2
+      mountain 5,5 10,5.8
 
 ## Rules that must always hold
 The margin is 1/100,000 of the sheet's size.
@@ -23,12 +27,19 @@ The margin is 1/100,000 of the sheet's size.
    vertex outside it fails.
 7. The same sheet and creases get the same verdict, vertices and reasons as text, .cp or FOLD.
 8. No crease in the pattern is silently dropped or given a guessed fold.
-9. Guides, and how the boundary is ordered or split, never change an answer.
+9. Guides, and how the boundary is ordered or split, never change an answer. But if an editor splits a
+   crease at a guide, it's the pieces that are judged, and that has two limits:
+   - A crease that's split into nothing but slivers is bad input.
+   - A split piece that's longer than a sliver is a crease of its own. If it lies within the margin of
+     the opposite fold, as it can at the tip of a narrow wedge, that's an overlap. If it lies on
+     the same fold, the two count as one, and a good vertex can fail.
 10. Every failing vertex in a box is listed, with the very line that it gets without the box.
 11. No vertex outside the box is listed.
 12. Crease ends within the margin of a vertex are judged together, whichever way the drawing is turned
     or mirrored. README.md gives the limit where other ends or the edge are close by.
-13. A sliver that's split off a longer crease never gets a valid pattern refused.
+13. A sliver that's split off a longer crease never gets a valid pattern refused, so long as a piece
+    that's longer than a sliver is left. A crease of nothing but slivers is bad input. And a longer
+    piece is a crease of its own, so it's an overlap if it's within the margin of the opposite fold.
 14. A crease along the paper's edge is ignored, however the boundary is split.
 15. A failure names every line or edge whose crease reaches its vertex, and names each just once.
 

@@ -81,6 +81,9 @@ prints
   longer crease of the same fold if it carries on from that crease's end, and stays within the margin
   of its line. So is a row of such slivers. Their joint isn't a vertex, and a failure at that end of the
   crease names the slivers' lines too. Any other sliver is bad input.
+- Splitting a crease can get a good pattern refused in two ways. A crease that's split into nothing but
+  slivers is bad input. And a piece that's longer than a sliver is a crease of its own, so if it lies
+  within the margin of the opposite fold, as it can at the tip of a narrow wedge, that's an overlap.
 - A crease that stays within the margin of the edge all the way is ignored, however the list of corners
   or the boundary divides that side.
 - Angles count as equal within 0.01 degrees. Rounding can turn short creases by more than that, so
@@ -129,7 +132,9 @@ index from 0, as in `vertex (2, 2) on edges 0, 5`.
   may be 1/100,000 of the sheet's size, which is the longer side of the box around them.
 - Guides aren't folded, make no vertex, and may be anywhere. A crease that the editor split at a guide
   is two creases that meet there, unless one is a sliver. Close to the tip of a wedge that's under 20
-  degrees, a longer piece can lie within the margin of the next crease, and so overlap or meet it.
+  degrees, a longer piece can lie within the margin of the next crease, and so overlap or meet it. So a
+  guide can get a good pattern refused, in either of the two ways above. If the next crease has the same
+  fold, the piece counts as one with it, and a good vertex can fail.
 - Vertices are found from the geometry, whichever points the file lists.
 
 patterns/fish-base.cp and patterns/map-fold.fold are two more examples.
@@ -213,7 +218,8 @@ Only tested:
   floating point. Turned and rounded drawings are followed from their text to their wedges, folds and
   verdict, and compared with exact geometry and with a model that stacks real layers of paper.
 - That ends which are scattered within the margin of a vertex are judged together, turned or mirrored.
-- That a sliver joins the crease that it was split off, and leaves the verdict as it was.
+- That a sliver joins the crease that it was split off, and leaves the verdict as it was, if a longer
+  piece is left. Each of the two ways in which splitting gets a pattern refused has an example.
 - That a failure names every line or edge that reaches its vertex, including slivers in a wavy row or
   beside scattered ends.
 - That every crease that was read goes on to be checked, unless it lies along the paper's edge.
@@ -230,7 +236,8 @@ Only tested:
   on a valley is refused.
 - That pieces of boundary are accepted just if they outline one convex sheet, however they're ordered
   and split. That's compared with exact geometry, and tried on both sides of the limit for rounding.
-- That a drawing gets the same answer in all three formats, whatever its guides and boundary pieces.
+- That a drawing gets the same answer in all three formats, whatever its boundary pieces, and whatever
+  guides are drawn over its creases.
 - Reading a box, the count of its vertices, that its margin is 1/100,000 of the sheet's size, and that a
   printed position picks out its vertex. A box's whole report is compared with exact geometry.
 - Choosing the format, and the rest of reading patterns. That includes the whole text format, a .cp

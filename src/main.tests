@@ -300,6 +300,27 @@ test "a sliver is part of the crease that it carries on, and otherwise bad input
   })
 }
 
+test "a crease that's split into nothing but slivers is bad input" with scenarios {
+  with_tool(() => {
+    expect run_command("", input: "{large_square}valley 5,5 5.0004,5\n").exit_code == 1
+
+    split = "{large_square}valley 5,5 5.0002,5\nvalley 5.0002,5 5.0004,5\n"
+    expect is_refused(run_command("", input: split), "too close")
+  })
+}
+
+test "a piece that's longer than a sliver can overlap the other side of a narrow wedge"
+    with scenarios {
+  with_tool(() => {
+    others = "valley 5,5 10,5.8\nmountain 5,5 0,5.8\nmountain 5,5 0,5\n"
+    expect run_command("", input: "{large_square}mountain 5,5 10,5\n{others}").stdout
+      .starts_with("vertex (5, 5) on lines 2, 3, 4, 5: alternate angles sum to 18.180554 and ")
+
+    split = "{large_square}mountain 5,5 5.0004,5\nmountain 5.0004,5 10,5\n{others}"
+    expect is_refused(run_command("", input: split), "overlaps")
+  })
+}
+
 test "a failure names a sliver once, however many ends it carries on from" with scenarios {
   with_tool(() => {
     ending = "Cannot fold flat (1 interior vertex, 1 failing).\n"
