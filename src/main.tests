@@ -222,7 +222,6 @@ test "a box on a good pattern passes, even if it misses the sheet" with scenario
   })
 }
 
-// This is rule 6 in NOTES.md.
 test "no box is called locally foldable while a vertex outside it fails" with scenarios {
   with_tool(() => {
     ending = "in the box, none failing). At least one vertex outside the box fails.\n"
