@@ -385,6 +385,13 @@ test "pieces that reach a vertex are named, even if their joined crease misses i
   with_tool(() => {
     start = "{large_square}valley 0,5 5,5\n"
     input = "{start}valley 5,5 5.0002,5.00009\nmountain 4,0 4,4.99995\n"
+    expect run_command("", input: input) == CommandResult {
+      exit_code: 1,
+      stdout: "vertex (4, 4.99995) on lines 2, 4: the number of creases is odd (1)\n"
+        + "vertex (5.0002, 5.00009) on lines 2, 3: the number of creases is odd (1)\n"
+        + "Cannot fold flat (2 interior vertices, 2 failing).\n",
+    }
+
     expect run_command("--box 4,5,4,5", input: input).stdout
       .starts_with("vertex (4, 4.99995) on lines 2, 4: the number of creases is odd (1)\n")
 
@@ -455,5 +462,74 @@ test "no box is ever dropped, and the other options may repeat" with scenarios {
       expect result.exit_code == 1
       expect result.stdout.contains("vertex (15, 2)") == not chosen.has(:left_box)
     }
+  })
+}
+
+test "a pattern may have comments, end its lines with CR, and list its sheet last" with scenarios {
+  with_tool(() => {
+    input = "# a triangle\rvalley 0,0 2,2 # the diagonal\rmountain 2,2 2,0\rmountain 2,2 0,2\r"
+      + "mountain 2,2 4,4\rsheet 0,0 0,8 8,0\r"
+    expect run_command("", input: input)
+      == CommandResult { stdout: "Locally foldable (1 interior vertex, none failing). {warning}" }
+  })
+}
+
+test "two creases of the same fold that overlap are one" with scenarios {
+  with_tool(() => {
+    expect run_command("", input: "{large_square}mountain 0,5 6,5\nmountain 10,5 4,5\n")
+      == CommandResult { stdout: "Locally foldable (2 interior vertices, none failing). {warning}" }
+  })
+}
+
+test "a piece that's longer than a sliver counts as one with a crease that it lies on"
+    with scenarios {
+  with_tool(() => {
+    others = "{large_square}mountain 5,5 10,5\nmountain 5,5 0,5\nvalley 5,5 10,4.2\n"
+    expect run_command("", input: "{others}mountain 5,5 10,5.8\n").exit_code == 0
+
+    split = "{others}mountain 5,5 5.0004,5.000064\nmountain 5.0004,5.000064 10,5.8\n"
+    expect run_command("", input: split) == CommandResult {
+      exit_code: 1,
+      stdout: "vertex (5, 5) on lines 2, 3, 4, 5: the number of creases is odd (3)\n"
+        + "vertex (5.0004, 5.000064) on lines 2, 5, 6: the number of creases is odd (3)\n"
+        + "Cannot fold flat (2 interior vertices, 2 failing).\n",
+    }
+  })
+}
+
+test "ends that are too strung out to be one vertex are bad input" with scenarios {
+  with_tool(() => {
+    input = "{large_square}valley 4.99985,5 0,10\nvalley 4.99994,5 3,10\nvalley 5.00003,5 6,10\n"
+      + "valley 5.00012,5 9,10\n"
+    expect is_refused(run_command("", input: input), "strung out")
+  })
+}
+
+test "a kink beside a short piece passes, unless a tolerance is given" with scenarios {
+  with_tool(() => {
+    input = "{square}valley 0,0.5 0.499900000000,0.5\nvalley 0.499900000000,0.5 0.5,0.5\n"
+      + "valley 0.5,0.5 1,0.507\n"
+    expect run_command("", input: input)
+      == CommandResult { stdout: "Locally foldable (2 interior vertices, none failing). {warning}" }
+    expect run_command("--tolerance 0.01", input: input) == CommandResult {
+      exit_code: 1,
+      stdout: "vertex (0.5, 0.5) on lines 3, 4: "
+        + "alternate angles sum to 179.197911 and 180.802089 degrees, not 180\n"
+        + "Cannot fold flat (2 interior vertices, 1 failing).\n",
+    }
+  })
+}
+
+test "a folded form gets no verdict" with scenarios {
+  with_tool(() => {
+    write_file(
+      "folded.fold",
+      `{"frame_classes": ["foldedForm"], `
+        + `"vertices_coords": [[0, 0, 0], [1, 0, 0], [1, 1, 0], [0.5, 0.5, 0.7]], `
+        + `"edges_vertices": [[0, 1], [1, 2], [2, 3], [3, 0], [0, 2]], `
+        + `"edges_assignment": ["B", "B", "B", "B", "V"]}`,
+    )
+
+    expect is_refused(run_command("folded.fold"), "foldedForm")
   })
 }
