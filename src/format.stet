@@ -1,8 +1,9 @@
 // Reads a pattern, in one of the formats that README.md describes.
 import ./cp_file { read_cp }
+import ./crease { Crease, CreaseError, Numbering }
 import ./fold_file { read_fold }
 import ./outline { OutlineError }
-import ./pattern { Crease, CreaseError, Numbering, Pattern }
+import ./pattern { Pattern }
 import ./plane { Point, Segment, point }
 import ./sheet { Sheet, SheetError }
 import ./stroke { Stroke, boundary_of, creases_of }

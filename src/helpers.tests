@@ -1,5 +1,5 @@
 import random
-import ./pattern { Crease }
+import ./crease { Crease }
 import ./plane { Point, Segment, point }
 import ./wedge { Degrees, Fold, Wedge }
 

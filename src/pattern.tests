@@ -1,5 +1,6 @@
 import ./helpers { creases_of, points_of, ring_of }
-import ./plane { point }
+import ./plane { Segment, distance, point }
+import ./wedge { Fold, Wedge }
 
 // The sheet is a square that's 10 across.
 fn pattern_of(texts: [Str]) -> Pattern {

@@ -1,7 +1,8 @@
 // Puts a verdict into words.
 import ./box { UprightBox }
+import ./crease { Numbering }
 import ./crimp { may_crimp }
-import ./pattern { Numbering, Pattern }
+import ./pattern { Pattern }
 import ./plane { without_noise }
 import ./verdict { Failure, Verdict }
 import ./vertex { Flaw }

@@ -1,7 +1,7 @@
 // A sliver is a piece that's too short to be a crease. An editor leaves one if it splits a crease
 // close to its end, and this joins the two again.
+import ./crease { Crease, CreaseError }
 import ./grid { Grid }
-import ./pattern { Crease, CreaseError }
 import ./plane { Point, Segment, distance }
 import ./wedge { Fold }
 

@@ -1,5 +1,5 @@
 // Editors save a pattern as one list of straight strokes, which draw its sheet too.
-import ./pattern { Crease }
+import ./crease { Crease }
 import ./plane { Segment }
 import ./wedge { Fold }
 
