@@ -22,7 +22,7 @@ pub data Arm {
 pub fn arms_at(junction: Junction, creases: [WholeCrease], sheet: Sheet) -> List<Arm> {
   var arms = List<Arm>()
   for index in junction.members {
-    crease = creases[index]
+    crease = creases[index].crease
 
     // The direction comes from the whole crease, so that snapping never bends it.
     forward = direction_of(crease.segment)

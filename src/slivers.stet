@@ -12,82 +12,54 @@ const max_length = 3.0
 // How much farther rounding can put one piece from a crease's line than another, in snap distances.
 const rounding = 0.25
 
-// A crease, whose `segment` reaches to the end of its slivers.
-pub data WholeCrease { line: Int, fold: Fold, segment: Segment, slivers: List<Sliver> = [] }
+// A crease that's been lengthened to the tips of its slivers, if it has any.
+pub data WholeCrease { crease: Crease, slivers: List<Sliver> = [] }
 
 // `joint` is where the crease that it's part of was drawn to end.
 pub data Sliver { line: Int, joint: Point, is_at_start: Bool }
 
-// The lines that draw the crease at a vertex, which may be twice `snap` from the ends that meet
-// there.
-pub fn WholeCrease.lines_at(self, vertex: Point, snap: F64) -> List<Int> {
-  var lines: List<Int> = [@line]
-  for sliver in @slivers {
-    added = Segment {
-      from: sliver.joint,
-      to: if sliver.is_at_start { @segment.from } else { @segment.to },
-    }
-
-    if added.distance_to(vertex) <= 2.0 * snap { lines.push(sliver.line) }
+// What the row of slivers that this one is in adds to the crease.
+pub fn WholeCrease.extension(self, sliver: Sliver) -> Segment {
+  Segment {
+    from: sliver.joint,
+    to: if sliver.is_at_start { @crease.segment.from } else { @crease.segment.to },
   }
-
-  lines
 }
 
-// The creases as they were drawn. They only have a grid if there's a sliver among them.
-pub type Drawing { pieces: [Crease], snap: F64, grid: Grid? }
+pub fn is_sliver(segment: Segment, snap: F64) -> Bool { segment.length() <= max_length * snap }
+
+// Creases and slivers as they were drawn, with a grid to look them up in.
+pub type Pieces { pub readonly all: [Crease], snap: F64, grid: Grid }
 
 // The pieces have to be on the sheet.
-pub fn Drawing.new(pieces: [Crease], snap: F64) -> Drawing {
-  require snap > 0.0
+pub fn Pieces.new(all: [Crease], snap: F64) -> Pieces {
+  require not all.is_empty(), snap > 0.0
 
-  if not pieces.any(piece => is_sliver(piece.segment, snap)) {
-    return Drawing { pieces, snap, grid: none }
-  }
-
-  Drawing { pieces, snap, grid: Grid(pieces.map(piece => piece.segment), reach: snap) }
+  Pieces { all, snap, grid: Grid(all.map(piece => piece.segment), reach: snap) }
 }
 
-// Joining straightens a crease, so a piece can reach a spot that its whole crease misses. This
-// finds those that reach any of the spots, other than the `known` lines, which have to be in order.
-pub fn Drawing.missed_at(self, spots: [Point], known: [Int]) -> List<Crease> {
-  grid = @grid else return []
-  var missed = List<Crease>()
-  for spot in spots {
-    for index in grid.near(spot) {
-      piece = @pieces[index]
-      if piece.segment.distance_to(spot) <= @snap
-          and known.get(known.partition_point(line => line < piece.line)) != piece.line {
-        missed.push(piece)
-      }
-    }
-  }
-
-  missed
-}
+// The positions of all the pieces within the snap distance of a point, and of some that are
+// farther.
+pub fn Pieces.near(self, spot: Point) -> [Size] { @grid.near(spot) }
 
 // Fails if a sliver doesn't carry on from any crease.
-pub fn join_slivers(drawing: Drawing) -> List<WholeCrease> {
-  (pieces, snap) = (drawing.pieces, drawing.snap)
-  var creases =
-    pieces.map(piece => WholeCrease { line: piece.line, fold: piece.fold, segment: piece.segment })
-  grid = drawing.grid else return creases
-
-  links = all_links(pieces, grid, snap)
-  for index, piece in pieces {
-    if not is_sliver(piece.segment, snap) { continue }
+pub fn Pieces.join_slivers(self) -> List<WholeCrease> {
+  var joined = @all.map(piece => WholeCrease { crease: piece })
+  links = @all_links()
+  for index, piece in @all {
+    if not is_sliver(piece.segment, @snap) { continue }
     rivals = links.get(index) else fail CreaseError.too_short(piece.line)
     best = rivals.max_by(link => link.fit) else panic("a sliver is listed by its first link")
 
     // Creases that overlap, or close a narrow wedge, come to the same place, so they share it.
     for link in rivals {
-      if link.end.points_with(best.end) and link.stray <= best.stray + rounding * snap {
-        creases[link.end.crease].add(piece.line, link)
+      if link.end.points_with(best.end) and link.stray <= best.stray + rounding * @snap {
+        joined[link.end.crease].add(piece.line, link)
       }
     }
   }
 
-  creases.filter(crease => not is_sliver(crease.segment, snap))
+  joined.filter(whole => not is_sliver(whole.crease.segment, @snap))
 }
 
 fn WholeCrease.add(edit self, line: Int, link: Link) {
@@ -95,13 +67,11 @@ fn WholeCrease.add(edit self, line: Int, link: Link) {
   @slivers.push(Sliver { line, joint: end.outward.to, is_at_start: end.is_start })
 
   // A sliver that goes more across than along would only bend the crease.
-  edit tip = if end.is_start { @segment.from } else { @segment.to }
+  edit tip = if end.is_start { @crease.segment.from } else { @crease.segment.to }
   if end.beyond(link.tip) - end.aside(link.tip) > end.beyond(tip) - end.aside(tip) {
     tip = link.tip
   }
 }
-
-fn is_sliver(segment: Segment, snap: F64) -> Bool { segment.length() <= max_length * snap }
 
 // One end of the crease at a position. `outward` is that crease, pointing toward this end.
 data End { crease: Size, is_start: Bool, fold: Fold, outward: Segment }
@@ -126,15 +96,13 @@ fn End.stray(self, segment: Segment) -> F64 { max(@aside(segment.from), @aside(s
 data Link { end: End, tip: Point, stray: F64, fit: F64 }
 
 // The links of each sliver that has any, by its position.
-fn all_links(pieces: [Crease], grid: Grid, snap: F64) -> Map<Size, List<Link>> {
+fn Pieces.all_links(self) -> Map<Size, List<Link>> {
   var links = Map<Size, List<Link>>()
-  for index, piece in pieces {
-    if is_sliver(piece.segment, snap) { continue }
+  for index, piece in @all {
+    if is_sliver(piece.segment, @snap) { continue }
     for (is_start, outward) in [(true, piece.segment.reversed()), (false, piece.segment)] {
       end = End { crease: index, is_start, fold: piece.fold, outward }
-      for sliver, link in links_from(end, pieces, grid, snap) {
-        links.get_or_insert(sliver, []).push(link)
-      }
+      for sliver, link in @links_from(end) { links.get_or_insert(sliver, []).push(link) }
     }
   }
 
@@ -142,23 +110,20 @@ fn all_links(pieces: [Crease], grid: Grid, snap: F64) -> Map<Size, List<Link>> {
 }
 
 // Follows the slivers that carry on from an end, and those that carry on from them.
-fn links_from(end: End, pieces: [Crease], grid: Grid, snap: F64) -> Map<Size, Link> {
+fn Pieces.links_from(self, end: End) -> Map<Size, Link> {
   var links = Map<Size, Link>()
-  var open: List<Link> = [Link { end, tip: end.outward.to, stray: 0.0, fit: snap }]
+  var open: List<Link> = [Link { end, tip: end.outward.to, stray: 0.0, fit: @snap }]
   while open.pop() is some(last) {
-    for index in grid.near(last.tip) {
-      Crease { fold, segment, .. } = pieces[index]
-      if not is_sliver(segment, snap) or fold != end.fold or links.has(index) { continue }
+    for index in @near(last.tip) {
+      Crease { fold, segment, .. } = @all[index]
+      if not is_sliver(segment, @snap) or fold != end.fold or links.has(index) { continue }
 
       is_forward = end.beyond(segment.from) <= end.beyond(segment.to)
       Segment { from, to } = if is_forward { segment } else { segment.reversed() }
       stray = end.stray(segment)
-      if distance(from, last.tip) > snap or end.beyond(from) < -snap or stray > snap { continue }
+      if distance(from, last.tip) > @snap or end.beyond(from) < -@snap or stray > @snap { continue }
 
-      room = min(
-        end.room_at(last.tip, stray, pieces, grid, snap),
-        end.room_at(from, stray, pieces, grid, snap),
-      )
+      room = min(@room_at(last.tip, end, stray), @room_at(from, end, stray))
       link = Link { end, tip: to, stray, fit: min(last.fit, room - stray) }
       links[index] = link
       if end.beyond(to) > end.beyond(last.tip) { open.push(link) }
@@ -168,13 +133,13 @@ fn links_from(end: End, pieces: [Crease], grid: Grid, snap: F64) -> Map<Size, Li
   links
 }
 
-// How far a joint is from every other crease, up to `snap`. Pieces of the same fold don't count if
-// they stray no farther than the sliver does, with a little extra for rounding.
-fn End.room_at(self, joint: Point, stray: F64, pieces: [Crease], grid: Grid, snap: F64) -> F64 {
-  var room = snap
-  for index in grid.near(joint) {
-    piece = pieces[index]
-    if piece.fold != @fold or @stray(piece.segment) > stray + rounding * snap {
+// How far a joint is from every other crease, up to `snap`. Pieces of the end's fold don't count
+// if they stray no farther than the sliver does, with a little extra for rounding.
+fn Pieces.room_at(self, joint: Point, end: End, stray: F64) -> F64 {
+  var room = @snap
+  for index in @near(joint) {
+    piece = @all[index]
+    if piece.fold != end.fold or end.stray(piece.segment) > stray + rounding * @snap {
       room = min(room, piece.segment.distance_to(joint))
     }
   }

@@ -1,16 +1,15 @@
 import ./format { parse }
 import ./helpers { creases_of, points_of }
-import ./plane { point }
 
 const snap = 0.0001
 
 fn joined(texts: [Str]) -> List<WholeCrease> {
-  pieces = creases_of(texts)
-  join_slivers(Drawing(pieces, snap))
+  drawn = creases_of(texts)
+  Pieces(drawn, snap).join_slivers()
 }
 
 fn ends_of(texts: [Str]) -> List<Point> {
-  joined(texts).flat_map(crease => [crease.segment.from, crease.segment.to])
+  joined(texts).flat_map(whole => [whole.crease.segment.from, whole.crease.segment.to])
 }
 
 test "a sliver may miss its crease's end and line by the snap distance" {
@@ -80,11 +79,4 @@ test "slivers between two pieces of one crease leave one joint" {
       + "valley 5.0002,5.00001 5.0004,5\nvalley 5.0004,5 10,5"
   ).sites
   expect sites.map(site => site.vertex.wedges.size) == [2]
-}
-
-test "slivers are named at their own end of a crease" {
-  crease = joined(["V 5.0005,0 5.00025,0", "V 1,0 5,0", "V 5,0 5.00025,0", "V 1,0 1,0"])[0]
-  expect crease.lines_at(point(5.0005, 0.0), snap) == [2, 1, 3]
-  expect crease.lines_at(point(3.0, 0.0), snap) == [2]
-  expect crease.lines_at(point(1.0, 0.0), snap) == [2, 4]
 }

@@ -1,5 +1,6 @@
 // Judges every interior vertex of a pattern.
-import ./pattern { Pattern, Site, ascend_without_repeats }
+import ./drawing { ascend_without_repeats }
+import ./pattern { Pattern, Site }
 import ./plane { Point }
 import ./vertex { Flaw, is_true_of, meets_every_condition }
 import ./wedge { Tolerance }
