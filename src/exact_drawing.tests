@@ -2,41 +2,23 @@
 // the model of real paper. The sheet is the lattice's square, turned and rounded with its creases.
 import ./format { parse }
 import ./helpers { turned_and_rounded }
-import ./lattice { Exact, Line, exact_junctions }
+import ./lattice { Exact, LatticeCrease, Line, exact_junctions, interior_junctions, lattice_text }
 import ./paper { paper_folds_flat }
-import ./plane { distance, point, without_noise }
+import ./plane { distance, without_noise }
 import ./verdict { Failure, check }
 import ./wedge { Fold, Wedge }
-
-data Stroke { fold: Fold, line: Line }
-
-fn text_of(strokes: [Stroke], degrees: F64) -> Text {
-  var text = "sheet"
-  for (x, y) in [(0, 0), (6, 0), (6, 6), (0, 6)] { text.add(spelled(x, y, degrees)) }
-  for stroke in strokes {
-    Line { x, y, to_x, to_y } = stroke.line
-    text.add("\n{stroke.fold.name}{spelled(x, y, degrees)}{spelled(to_x, to_y, degrees)}")
-  }
-
-  text
-}
-
-fn spelled(x: Int, y: Int, degrees: F64) -> Text {
-  turned = turned_and_rounded(point(F64(x), F64(y)), degrees)
-  " {turned.x.to_fixed(6)},{turned.y.to_fixed(6)}"
-}
 
 // A crease that leaves a spot in the direction (x, y), which is in lowest terms.
 data Ray { fold: Fold, x: Int, y: Int }
 
 // The rays go counterclockwise, and a crease that's drawn twice gives just one.
-fn rays_from(spot: Exact, strokes: [Stroke]) -> List<Ray> {
+fn rays_from(spot: Exact, creases: [LatticeCrease]) -> List<Ray> {
   var rays = List<Ray>()
-  for stroke in strokes.filter(stroke => stroke.line.holds(spot)) {
-    for (end_x, end_y) in [(stroke.line.x, stroke.line.y), (stroke.line.to_x, stroke.line.to_y)] {
+  for crease in creases.filter(crease => crease.line.holds(spot)) {
+    for (end_x, end_y) in [(crease.line.x, crease.line.y), (crease.line.to_x, crease.line.to_y)] {
       (x, y) = (end_x * spot.over - spot.x, end_y * spot.over - spot.y)
       if (x, y) == (0, 0) { continue }
-      rays.push_unique(Ray { fold: stroke.fold, x: x / x.gcd(y), y: y / x.gcd(y) })
+      rays.push_unique(Ray { fold: crease.fold, x: x / x.gcd(y), y: y / x.gcd(y) })
     }
   }
 
@@ -86,25 +68,19 @@ fn folds_flat(rays: [Ray]) -> Bool? {
   paper_folds_flat(rays.map(ray => ray.fold), widths)
 }
 
-fn interior_spots(strokes: [Stroke]) -> List<Exact> {
-  exact_junctions(strokes.map(stroke => stroke.line))
-    .filter(spot => 0 < spot.x < 6 * spot.over and 0 < spot.y < 6 * spot.over)
-    .keys()
-}
-
-fn checked_failures(strokes: [Stroke], degrees: F64) -> List<Failure> {
-  pattern = parse(text_of(strokes, degrees))
+fn checked_failures(creases: [LatticeCrease], degrees: F64) -> List<Failure> {
+  pattern = parse(lattice_text(creases, spot => turned_and_rounded(spot, degrees)))
   failures = if check(pattern) is :not_foldable(found) { found } else { [] }
-  spots = interior_spots(strokes)
+  spots = interior_junctions(creases.map(crease => crease.line))
   expect pattern.sites.size == spots.size
   expect failures.map(failure => (without_noise(failure.at.x), failure.at.y)).is_sorted()
 
   for spot in spots {
-    at = turned_and_rounded(point(F64(spot.x), F64(spot.y)).scale(1.0 / F64(spot.over)), degrees)
+    at = turned_and_rounded(spot.as_point(), degrees)
     lines = List
-      .filled_by(strokes.size, index => index + 2)
-      .filter(line => strokes[line - 2].line.holds(spot))
-    rays = rays_from(spot, strokes)
+      .filled_by(creases.size, index => index + 2)
+      .filter(line => creases[line - 2].line.holds(spot))
+    rays = rays_from(spot, creases)
     expect pattern.sites.any(
       site => distance(site.at, at) < 0.001
         and site.lines == lines
@@ -120,37 +96,39 @@ fn checked_failures(strokes: [Stroke], degrees: F64) -> List<Failure> {
 }
 
 // True if a mountain and a valley share some length that isn't along the edge.
-fn Stroke.clashes_with(self, other: Stroke) -> Bool {
-  Line { x, y, to_x, to_y } = @line
+fn clash(one: LatticeCrease, other: LatticeCrease) -> Bool {
+  Line { x, y, to_x, to_y } = one.line
   if (x == to_x and x % 6 == 0) or (y == to_y and y % 6 == 0) { return false }
-  shared =
-    exact_junctions([@line, other.line]).count(spot => @line.holds(spot) and other.line.holds(spot))
+  shared = exact_junctions([one.line, other.line])
+    .count(spot => one.line.holds(spot) and other.line.holds(spot))
 
-  @fold != other.fold and shared > 1
+  one.fold != other.fold and shared > 1
 }
 
 test "a drawing's vertices, wedges and verdict are those of exact geometry and real paper" (
-  drawn: List<Stroke>,
+  drawn: List<LatticeCrease>,
   turn: u8,
 ) {
   set_time_limit(120s)
   degrees = F64(turn) * 1.5
-  var strokes = List<Stroke>()
-  for stroke in drawn {
-    if (stroke.line.x, stroke.line.y) == (stroke.line.to_x, stroke.line.to_y) { continue }
-    if strokes.any(other => stroke.clashes_with(other)) {
-      _ = parse(text_of(strokes + [stroke], degrees)) catch e {
-        expect e.line == strokes.size + 2 and e.problem.contains("overlaps the opposite fold")
+  var creases = List<LatticeCrease>()
+  for crease in drawn {
+    if not crease.line.has_length() { continue }
+    if creases.any(other => clash(crease, other)) {
+      _ = parse(
+        lattice_text(creases + [crease], spot => turned_and_rounded(spot, degrees))
+      ) catch e {
+        expect e.line == creases.size + 2 and e.problem.contains("overlaps the opposite fold")
         continue
       }
 
       panic("a mountain was allowed to lie on a valley")
     }
 
-    strokes.push(stroke)
+    creases.push(crease)
   }
 
-  _ = checked_failures(strokes, degrees)
+  _ = checked_failures(creases, degrees)
 }
 
 // Random drawings seldom have a vertex that gets as far as the final test, so these do it.
@@ -159,25 +137,25 @@ test "so are those of every vertex whose creases go to some of eight points on t
   ends = each([(6, 3), (6, 6), (3, 6), (0, 6)], [(6, 4), (6, 5), (2, 6), (1, 6)])
   var passed = 0, stuck = 0
   for choice in 1..3.pow(8) {
-    var strokes = List<Stroke>()
+    var creases = List<LatticeCrease>()
     for at, (x, y) in ends {
       ahead = Fold.all.get(choice / 9.pow(at) % 3 - 1)
       behind = Fold.all.get(choice / 9.pow(at) / 3 % 3 - 1)
       if ahead is some(fold) and behind == fold {
-        strokes.push(Stroke { fold, line: Line { x, y, to_x: 6 - x, to_y: 6 - y } })
+        creases.push(LatticeCrease { fold, line: Line { x, y, to_x: 6 - x, to_y: 6 - y } })
         continue
       }
 
       if ahead is some(fold) {
-        strokes.push(Stroke { fold, line: Line { x: 3, y: 3, to_x: x, to_y: y } })
+        creases.push(LatticeCrease { fold, line: Line { x: 3, y: 3, to_x: x, to_y: y } })
       }
 
       if behind is some(fold) {
-        strokes.push(Stroke { fold, line: Line { x: 6 - x, y: 6 - y, to_x: 3, to_y: 3 } })
+        creases.push(LatticeCrease { fold, line: Line { x: 6 - x, y: 6 - y, to_x: 3, to_y: 3 } })
       }
     }
 
-    failures = checked_failures(strokes, F64(choice))
+    failures = checked_failures(creases, F64(choice))
     passed += Int(failures.is_empty())
     stuck += failures.count(failure => failure.flaw is :stuck(_))
   }

@@ -1,5 +1,6 @@
 import random
 import ./crease { Crease }
+import ./format { Format, parse }
 import ./plane { Point, Segment, point }
 import ./wedge { Degrees, Fold, Wedge }
 
@@ -28,10 +29,30 @@ pub fn creases_of(texts: [Str]) -> List<Crease> {
   })
 }
 
-// Turns a point about the origin, and keeps six decimal places, as a drawing program might.
+// Writes a point as the text format does, with all of its digits.
+pub fn spelled(spot: Point) -> Text { "{spot.x},{spot.y}" }
+
+// Writes a pattern in the text format. The sheet is line 1, and the creases follow it in order.
+pub fn text_of(corners: [Point], creases: [(Fold, Segment)]) -> Text {
+  var text = "sheet {corners.map(spelled).join(" ")}"
+  for (fold, segment) in creases {
+    text.add("\n{fold.name} {spelled(segment.from)} {spelled(segment.to)}")
+  }
+
+  text
+}
+
+pub fn error_of(text: Str, format: Format) -> Text {
+  _ = parse(text, format) catch e { return e.text() }
+  "no error"
+}
+
+// Keeps six decimal places, as a drawing program might.
+pub fn rounded(spot: Point) -> Point { spot.map(coordinate => (coordinate * 1e6).round() / 1e6) }
+
+// The turn is about the origin.
 pub fn turned_and_rounded(spot: Point, degrees: F64) -> Point {
-  turned = spot.rotate(point(degrees.to_radians().cos(), degrees.to_radians().sin()))
-  turned.map(coordinate => (coordinate * 1e6).round() / 1e6)
+  rounded(spot.rotate(point(degrees.to_radians().cos(), degrees.to_radians().sin())))
 }
 
 // The final test as the spec words it, tried in every order.

@@ -38,21 +38,14 @@ test "the junctions are those of exact geometry, even after turning and rounding
   drawn: List<Line>,
   degrees: u8,
 ) {
-  lines = drawn.filter(line => (line.x, line.y) != (line.to_x, line.to_y))
-  turned = lines.map(line => Segment {
-    from: turned_and_rounded(point(F64(line.x), F64(line.y)), F64(degrees)),
-    to: turned_and_rounded(point(F64(line.to_x), F64(line.to_y)), F64(degrees)),
-  })
-
-  found = junctions_of(turned)
+  lines = drawn.filter(line => line.has_length())
+  turned = turned_and_rounded(_, F64(degrees))
+  found = junctions_of(lines.map(line => line.placed(turned)))
   expected = exact_junctions(lines)
   expect found.size == expected.size
   for spot in expected {
     members = List.filled_by(lines.size, index => index).filter(index => lines[index].holds(spot))
-    at = turned_and_rounded(
-      point(F64(spot.x), F64(spot.y)).scale(1.0 / F64(spot.over)),
-      F64(degrees),
-    )
+    at = turned(spot.as_point())
     expect found.any(junction => junction.members == members and distance(junction.at, at) < 0.001)
   }
 }

@@ -1,7 +1,7 @@
 // Draws one vertex loosely, and expects what's said of it when it's drawn exactly.
 import random
 import ./format { parse }
-import ./helpers { points_of, ring_of }
+import ./helpers { points_of, ring_of, text_of }
 import ./plane { Point, Segment, distance, point }
 import ./verdict { check }
 import ./wedge { Fold, Wedge }
@@ -13,16 +13,17 @@ data Ray { fold: Fold, segment: Segment }
 
 data View { degrees: u8, is_mirrored: Bool }
 
-fn View.spell(self, spot: Point) -> Text {
-  flipped = point(if @is_mirrored { -spot.x } else { spot.x }, spot.y)
-  turned = flipped.rotate(heading(F64(@degrees) * 1.5))
-  " {turned.x},{turned.y}"
+fn View.place(self, spot: Point) -> Point {
+  point(if @is_mirrored { -spot.x } else { spot.x }, spot.y).rotate(heading(F64(@degrees) * 1.5))
 }
 
-fn View.text_of(self, rays: [Ray]) -> Text {
-  corners = points_of("-1,-1 1,-1 1,1 -1,1").map(corner => @spell(corner))
-  creases = rays.map(ray => "\n{ray.fold.name}{@spell(ray.segment.from)}{@spell(ray.segment.to)}")
-  "sheet{corners.join("")}{creases.join("")}"
+fn View.draw(self, rays: [Ray]) -> Text {
+  text_of(
+    points_of("-1,-1 1,-1 1,1 -1,1").map(corner => @place(corner)),
+    rays.map(
+      ray => (ray.fold, Segment { from: @place(ray.segment.from), to: @place(ray.segment.to) })
+    ),
+  )
 }
 
 fn heading(degrees: F64) -> Point {
@@ -94,7 +95,7 @@ test "ends within the margin of a vertex are judged together, however it's turne
   for whole in [0, 0, 0, 1, 2] {
     rays = rays_of(ring_of(ring), whole)
     if rays.size == 1 { continue }  // One straight crease has no vertex.
-    pattern = parse(view.text_of(loosened(rays, edit rng)))
+    pattern = parse(view.draw(loosened(rays, edit rng)))
     expect pattern.sites.size == 1
     site = pattern.sites[0]
     expect site.at.length() <= margin and site.lines == List.filled_by(rays.size, at => at + 2)

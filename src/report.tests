@@ -1,7 +1,7 @@
 import ./format { parse }
-import ./helpers { points_of, ring_of }
-import ./lattice { Exact, Line, Step, exact_junctions }
-import ./plane { point }
+import ./helpers { points_of, ring_of, spelled }
+import ./lattice { Exact, LatticeCrease, Line, Step, interior_junctions, lattice_text }
+import ./plane { Point, Segment, point }
 import ./verdict { check }
 
 test "each number and fold in a failure is put in its own place" {
@@ -34,34 +34,36 @@ test "a FOLD file's failures name edges" {
   ]
 }
 
-// The failing vertices' positions, as they're printed.
-fn printed_positions(creases: Str) -> List<(F64, F64)> {
-  pattern = parse("sheet 0,0 1,0 1,1 0,1\n{creases}")
-  report(check(pattern), judged: pattern.sites.size).lines().filter_map(line => {
-    position = (try line.strip_prefix("vertex (")).cut(')').0
-    spot = points_of(position.replace(" ", ""))[0]
-    (spot.x, spot.y)
-  })
+// The position that a line of a report gives, as "X,Y". The closing line has none.
+fn printed_position(line: Str) -> Text? {
+  (try line.strip_prefix("vertex (")).cut(')').0.replace(" ", "")
+}
+
+fn printed_positions(text: Str) -> List<(F64, F64)> {
+  pattern = parse(text)
+  printed = report(check(pattern), judged: pattern.sites.size).lines().filter_map(printed_position)
+  points_of(printed.join(" ")).map(spot => (spot.x, spot.y))
 }
 
 test "crossings on one upright crease are listed from the bottom up" {
-  expect printed_positions("valley 0,0.1 0.7,0\nvalley 0,0.3 0.9,0.2\nmountain 0.3,0 0.3,1")
+  creases = "valley 0,0.1 0.7,0\nvalley 0,0.3 0.9,0.2\nmountain 0.3,0 0.3,1"
+  expect printed_positions("sheet 0,0 1,0 1,1 0,1\n{creases}")
     == [(0.3, 0.05714286), (0.3, 0.26666667), (0.9, 0.2)]
 }
 
-fn spelled(x: Int, y: Int, steps: F64) -> Text { "{F64(x) / steps},{F64(y) / steps}" }
+fn valleys_along(lines: [Line]) -> List<LatticeCrease> {
+  lines.filter(line => line.has_length()).map(line => LatticeCrease { fold: :valley, line })
+}
 
 test "any drawing's failures are in order of x and then y, as they're printed" (lines: List<Line>) {
   steps = each(10.0, 7.0)
-  creases = lines
-    .filter(line => (line.x, line.y) != (line.to_x, line.to_y))
-    .map(line => "valley {spelled(line.x, line.y, steps)} {spelled(line.to_x, line.to_y, steps)}\n")
-
-  expect printed_positions(creases.join("")).is_sorted()
+  corners = points_of("0,0 {steps},0 {steps},{steps} 0,{steps}")
+  text = lattice_text(valleys_along(lines), spot => spot.map(step => step / steps), corners)
+  expect printed_positions(text).is_sorted()
 }
 
 // The lattice's square, scaled by 1/7 and moved, so that few of its coordinates are round.
-fn on_odd_sheet(x: Int, y: Int) -> Text { spelled(x - 2, y - 5, 7.0) }
+fn on_odd_sheet(spot: Point) -> Point { point((spot.x - 2.0) / 7.0, (spot.y - 5.0) / 7.0) }
 
 fn is_within(number: Int, over: Int, a: Step, b: Step) -> Bool {
   min(a, b) * over <= number <= max(a, b) * over
@@ -74,8 +76,7 @@ fn is_exactly_in(spot: Exact, corners: Line) -> Bool {
 }
 
 fn is_printed_at(line: Str, spot: Exact) -> Bool {
-  position = (line.strip_prefix("vertex (") else return false).cut(')').0
-  printed = points_of(position.replace(" ", ""))[0]
+  printed = points_of(printed_position(line) else return false)[0]
   (printed.x * 7.0 + 2.0 - F64(spot.x) / F64(spot.over)).abs() < 1e-6
     and (printed.y * 7.0 + 5.0 - F64(spot.y) / F64(spot.over)).abs() < 1e-6
 }
@@ -84,18 +85,10 @@ test "a box's report is the whole report, less the vertices that exact geometry 
   drawn: List<Line>,
   corners: Line,
 ) {
-  lines = drawn.filter(line => (line.x, line.y) != (line.to_x, line.to_y)).first_items(each(2, 12))
-  var text = "sheet"
-  for (x, y) in [(0, 0), (6, 0), (6, 6), (0, 6)] { text.add(" {on_odd_sheet(x, y)}") }
-  for line in lines {
-    text.add("\nvalley {on_odd_sheet(line.x, line.y)} {on_odd_sheet(line.to_x, line.to_y)}")
-  }
-
-  pattern = parse(text)
+  creases = copy valleys_along(drawn).first_items(each(2, 12))
+  pattern = parse(lattice_text(creases, on_odd_sheet))
   whole = report(check(pattern), judged: pattern.sites.size)
-  inside = exact_junctions(lines)
-    .filter(spot => 0 < spot.x < 6 * spot.over and 0 < spot.y < 6 * spot.over)
-    .keys()
+  inside = interior_junctions(creases.map(crease => crease.line))
     .filter(spot => is_exactly_in(spot, corners))
   listed = whole.lines().filter(line => inside.any(spot => is_printed_at(line, spot)))
 
@@ -110,25 +103,25 @@ test "a box's report is the whole report, less the vertices that exact geometry 
       + "The whole sheet is unproven: distant layers might still collide."
   }
 
-  box = UprightBox.read(
-    "{on_odd_sheet(corners.x, corners.y)},{on_odd_sheet(corners.to_x, corners.to_y)}"
-  ) else panic("that's a box")
+  Segment { from, to } = corners.placed(on_odd_sheet)
+  box = UprightBox.read("{spelled(from)},{spelled(to)}") else panic("that's a box")
   expect report_in_box(check(pattern), pattern, box).lines() == listed + [closing]
 }
 
 test "a failure's printed position, given twice, picks out that vertex" (drawn: List<Line>) {
   (low, size) = each((0.0, 0.01), (-1e6, 0.01), (-200.0, 400.0), (-1e6, 2e6))
-  high = low + size
-  var text = "sheet {low},{low} {high},{low} {high},{high} {low},{high}"
-  for line in drawn.filter(line => (line.x, line.y) != (line.to_x, line.to_y)).first_items(6) {
-    steps = [line.x, line.y, line.to_x, line.to_y].map(step => low + size * F64(step + 1) / 9.0)
-    text.add("\nvalley {steps[0]},{steps[1]} {steps[2]},{steps[3]}")
-  }
+
+  // The sheet has nine steps a side, and the lattice starts one step in.
+  text = lattice_text(
+    valleys_along(drawn).first_items(6),
+    spot => spot.map(step => low + size * (step + 1.0) / 9.0),
+    points_of("-1,-1 8,-1 8,8 -1,8"),
+  )
 
   pattern = parse(text)
   verdict = check(pattern)
   for line in report(verdict, judged: pattern.sites.size).lines() {
-    position = (line.strip_prefix("vertex (") else continue).cut(')').0.replace(" ", "")
+    position = printed_position(line) else continue
     box = UprightBox.read("{position},{position}") else panic("that's a box")
     expect report_in_box(verdict, pattern, box)
       == "{line}\nCannot fold flat (1 interior vertex in the box, 1 failing).\n"

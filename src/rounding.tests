@@ -1,8 +1,9 @@
 import random
 import ./format { parse }
-import ./helpers { points_of, ring_of }
-import ./plane { Point, point }
+import ./helpers { points_of, ring_of, rounded, text_of }
+import ./plane { point }
 import ./verdict { check }
+import ./wedge { Fold }
 
 const square = "sheet 0,0 1,0 1,1 0,1"
 
@@ -72,20 +73,21 @@ test "a good vertex passes at six decimal places, however short its creases" (
   var rng = random.new(seed)
   for _ in 0..10 {
     center = point(0.45 + 0.1 * rng.float(), 0.45 + 0.1 * rng.float())
-    var text = copy square, direction = 360.0 * rng.float()
+    var creases = List<(Fold, Segment)>(), direction = 360.0 * rng.float()
     for wedge in ring {
       step = point(direction.to_radians().cos(), direction.to_radians().sin())
       joint = center + step.scale((1.0 + rng.float()) / F64(shortness))
       end = center + step.scale(min(to_edge(center.x, step.x), to_edge(center.y, step.y)))
-      text.add("\n{wedge.fold.name} {spelled(center)} {spelled(joint)}")
-      text.add("\n{wedge.fold.name} {spelled(joint)} {spelled(end)}")
+      for (from, to) in [(center, joint), (joint, end)] {
+        creases.push((wedge.fold, Segment { from: rounded(from), to: rounded(to) }))
+      }
+
       direction += F64(wedge.width)
     }
 
+    text = text_of(points_of("0,0 1,0 1,1 0,1"), creases)
     expect parse(text).sites.size == ring.size + 1 and passes(text)
   }
 }
 
 fn to_edge(from: F64, step: F64) -> F64 { max((1.0 - from) / step, -from / step) }
-
-fn spelled(spot: Point) -> Text { "{spot.x.to_fixed(6)},{spot.y.to_fixed(6)}" }

@@ -1,9 +1,9 @@
 // Writes one drawing in all three formats, and compares what's said about it.
 import random
 import ./format { Format, parse }
-import ./helpers { turned_and_rounded }
+import ./helpers { points_of, rounded, spelled, turned_and_rounded }
 import ./lattice { Line }
-import ./plane { Point, Segment, point }
+import ./plane { Point, Segment }
 import ./report { report }
 import ./verdict { check }
 
@@ -20,15 +20,15 @@ data Mark { pen: Pen, segment: Segment }
 
 // The sheet comes last, so that each mark is on the same line as in the .cp file.
 fn as_text(marks: [Mark], corners: [Point]) -> Text {
-  lines =
-    marks.map(mark => "{mark.pen.keyword} {pair(mark.segment.from)} {pair(mark.segment.to)}\n")
-  "{lines.join("")}sheet {corners.map(pair).join(" ")}"
+  lines = marks.map(
+    mark => "{mark.pen.keyword} {spelled(mark.segment.from)} {spelled(mark.segment.to)}\n"
+  )
+  "{lines.join("")}sheet {corners.map(spelled).join(" ")}"
 }
 
-fn pair(spot: Point) -> Text { "{spot.x},{spot.y}" }
-
 fn as_cp(marks: [Mark]) -> Text {
-  lines = marks.map(mark => "{mark.pen.digit} {pair(mark.segment.from)} {pair(mark.segment.to)}\n")
+  lines =
+    marks.map(mark => "{mark.pen.digit} {spelled(mark.segment.from)} {spelled(mark.segment.to)}\n")
   lines.join("").replace(",", " ")
 }
 
@@ -37,8 +37,8 @@ fn as_fold(marks: [Mark]) -> Text {
   var points: List<Text> = ["[3,3]"], pairs = "[0,0]", letters = "\"F\""
   for mark in marks {
     indexes = [mark.segment.from, mark.segment.to].map(end => {
-      _ = points.push_unique("[{pair(end)}]")
-      points.find("[{pair(end)}]") else panic("it was just added")
+      _ = points.push_unique("[{spelled(end)}]")
+      points.find("[{spelled(end)}]") else panic("it was just added")
     })
 
     pairs.add(",[{indexes[0]},{indexes[1]}]")
@@ -54,15 +54,7 @@ fn answer(text: Str, format: Format) -> Text {
 }
 
 // The last sheet leaves some of the lattice outside it.
-const sheets: List<List<(Int, Int)>> = [
-  [(0, 0), (6, 0), (6, 6), (0, 6)],
-  [(0, 0), (0, 12), (12, 0)],
-  [(0, 0), (6, 0), (6, 5), (5, 6), (0, 6)],
-]
-
-fn placed(x: Int, y: Int, degrees: u8) -> Point {
-  turned_and_rounded(point(F64(x), F64(y)), F64(degrees))
-}
+const sheets = ["0,0 6,0 6,6 0,6", "0,0 0,12 12,0", "0,0 6,0 6,5 5,6 0,6"]
 
 // Draws each side in overlapping pieces that go either way. Their ends are rounded to six places.
 fn boundary_around(corners: [Point], edit rng: random.Rng) -> List<Mark> {
@@ -70,7 +62,7 @@ fn boundary_around(corners: [Point], edit rng: random.Rng) -> List<Mark> {
   for at, corner in corners {
     side = Segment { from: corner, to: corners[(at + 1) % corners.size] }
     shares = [0.0] + List.filled_by(rng.below(4), _ => rng.float()).sorted() + [1.0]
-    spots = shares.map(share => turned_and_rounded(side.at(share), 0.0))
+    spots = shares.map(share => rounded(side.at(share)))
     for start in 0..spots.size - 1 {
       (from, to) = (spots[start], spots[start + 1 + rng.below(spots.size - 1 - start)])
       segment = if rng.below(2) == 0 {
@@ -92,14 +84,11 @@ test "a drawing gets the same answer in every format, whatever its guides and bo
   seed: u64,
 ) {
   var rng = random.new(seed)
-  corners = sheets[each(0..3)].map(((x, y)) => placed(x, y, degrees))
-  strokes = drawn.filter(((pen, _)) => pen != :boundary).map(((pen, line)) => Mark {
-    pen,
-    segment: Segment {
-      from: placed(line.x, line.y, degrees),
-      to: placed(line.to_x, line.to_y, degrees),
-    },
-  })
+  turned = turned_and_rounded(_, F64(degrees))
+  corners = points_of(sheets[each(0..3)]).map(turned)
+  strokes = drawn
+    .filter(((pen, _)) => pen != :boundary)
+    .map(((pen, line)) => Mark { pen, segment: line.placed(turned) })
 
   // A long drawing is seldom valid, so its strokes are also tried a few at a time.
   for part in strokes.chunks(each(4, 1000)) {

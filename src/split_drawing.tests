@@ -1,11 +1,10 @@
 // Splits slivers off the creases of a drawing, and expects what's said of it when they're whole.
 import random
-import ./helpers { points_of, turned_and_rounded }
-import ./lattice { Line }
+import ./helpers { points_of, rounded, turned_and_rounded }
+import ./lattice { LatticeCrease, lattice_square }
 import ./pattern { Crease, Pattern, Site }
 import ./plane { Point, Segment, distance, point }
 import ./sheet { Sheet }
-import ./wedge { Fold }
 
 // Each piece keeps its crease's number in the hundreds of its own.
 fn split(crease: Crease, snap: F64, edit rng: random.Rng) -> List<Crease> {
@@ -31,7 +30,7 @@ fn cuts(segment: Segment, snap: F64, edit rng: random.Rng) -> List<Point> {
   var spots = List<Point>(), length = 0.0
   for _ in 0..rng.below(4) {
     length += [0.0, 1.0, 2.9, 2.9][rng.below(4)] * rng.float() * snap
-    spots.push(turned_and_rounded(segment.at(length / segment.length()), 0.0))
+    spots.push(rounded(segment.at(length / segment.length())))
   }
 
   spots
@@ -40,19 +39,18 @@ fn cuts(segment: Segment, snap: F64, edit rng: random.Rng) -> List<Point> {
 fn passes(site: Site) -> Bool { site.vertex.flaw(site.tolerance) is none }
 
 test "splitting slivers off its creases leaves a drawing's vertices and verdict as they were" (
-  drawn: List<(Fold, Line)>,
+  drawn: List<LatticeCrease>,
   degrees: u8,
   seed: u64,
 ) {
   set_time_limit(120s)
   var rng = random.new(seed), creases = List<Crease>()
   turned = turned_and_rounded(_, F64(degrees))
-  sheet = Sheet(points_of("0,0 6,0 6,6 0,6").map(turned))
-  for (fold, line) in drawn {
-    from = turned(point(F64(line.x), F64(line.y)))
-    to = turned(point(F64(line.to_x), F64(line.to_y)))
-    creases.push(Crease { line: 100 * creases.size, fold, segment: Segment { from, to } })
-    if from == to or (Pattern(sheet, creases) fails _) { _ = creases.pop() }
+  sheet = Sheet(lattice_square.map(turned))
+  for crease in drawn.filter(crease => crease.line.has_length()) {
+    segment = crease.line.placed(turned)
+    creases.push(Crease { line: 100 * creases.size, fold: crease.fold, segment })
+    if Pattern(sheet, creases) fails _ { _ = creases.pop() }
   }
 
   var pieces = List<Crease>()

@@ -1,6 +1,7 @@
 import ./format { parse }
-import ./helpers { turned_and_rounded }
-import ./plane { point }
+import ./helpers { points_of, text_of, turned_and_rounded }
+import ./plane { Segment, point }
+import ./wedge { Fold }
 
 const map_fold: [u8] = embed "../patterns/map-fold.txt"
 const fish_base: [u8] = embed "../patterns/fish-base.txt"
@@ -34,31 +35,24 @@ test "a tighter tolerance notices rounded coordinates" {
 
 // Miura's fold on five by five cells, drawn one side of a cell at a time.
 fn miura(degrees: F64, flipped_row: Int?) -> Text {
-  var text = "sheet"
-  for (x, y) in [(0.0, 0.0), (5.0, 0.0), (5.0, 5.0), (0.0, 5.0)] {
-    text.add(spelled(x, y, degrees))
-  }
-
+  var creases = List<(Fold, Segment)>()
   for row in 0..5 {
     for column in 0..5 {
-      zigzag = "{miura_point(column, row, degrees)}{miura_point(column, row + 1, degrees)}"
+      from = miura_point(column, row, degrees)
+      zigzag = Segment { from, to: miura_point(column, row + 1, degrees) }
       is_flipped = column == 2 and flipped_row == row
-      text.add("\n{if (column % 2 == 0) != is_flipped { "mountain" } else { "valley" }}{zigzag}")
-      straight = "{miura_point(column, row, degrees)}{miura_point(column + 1, row, degrees)}"
-      text.add("\n{if (row + column) % 2 == 1 { "mountain" } else { "valley" }}{straight}")
+      creases.push((if (column % 2 == 0) != is_flipped { :mountain } else { :valley }, zigzag))
+      straight = Segment { from, to: miura_point(column + 1, row, degrees) }
+      creases.push((if (row + column) % 2 == 1 { :mountain } else { :valley }, straight))
     }
   }
 
-  text
+  text_of(points_of("0,0 5,0 5,5 0,5").map(spot => turned_and_rounded(spot, degrees)), creases)
 }
 
-fn miura_point(column: Int, row: Int, degrees: F64) -> Text {
-  spelled(F64(column) + if 0 < column < 5 and row % 2 == 1 { 0.3 } else { 0.0 }, F64(row), degrees)
-}
-
-fn spelled(x: F64, y: F64, degrees: F64) -> Text {
-  turned = turned_and_rounded(point(x, y), degrees)
-  " {turned.x},{turned.y}"
+fn miura_point(column: Int, row: Int, degrees: F64) -> Point {
+  shift = if 0 < column < 5 and row % 2 == 1 { 0.3 } else { 0.0 }
+  turned_and_rounded(point(F64(column) + shift, F64(row)), degrees)
 }
 
 test "a tessellation passes at any angle, and one wrong fold fails just at its ends" {
