@@ -1,9 +1,9 @@
-import ./helpers { creases_of, points_of }
+import ./helpers { numbered_creases, points_of }
 import ./plane { point }
 
 test "slivers are named at their own end of a crease" {
   sheet = Sheet(points_of("0,0 10,0 10,10 0,10"))
-  drawn = creases_of(["V 5.0005,5 5.00025,5", "V 1,5 5,5", "V 5,5 5.00025,5", "V 1,5 1,5"])
+  drawn = numbered_creases(["V 5.0005,5 5.00025,5", "V 1,5 5,5", "V 5,5 5.00025,5", "V 1,5 1,5"])
   drawing = Drawing(sheet, drawn)
 
   // With no spots, nothing is named for how it was drawn.

@@ -21,7 +21,7 @@ pub fn points_of(text: Str) -> List<Point> {
 }
 
 // Reads creases such as "M 0,0 10,10", and numbers them from 1.
-pub fn creases_of(texts: [Str]) -> List<Crease> {
+pub fn numbered_creases(texts: [Str]) -> List<Crease> {
   List.filled_by(texts.size, at => {
     ends = points_of(texts[at][1..])
     fold: Fold = if texts[at].starts_with("M") { :mountain } else { :valley }

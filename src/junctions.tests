@@ -9,14 +9,16 @@ fn segments_of(text: Str) -> List<Segment> {
 }
 
 // The paper has no edge here.
-fn junctions_of(segments: [Segment]) -> List<Junction> { find_junctions(segments, snap, _ => []) }
+fn edgeless_junctions(segments: [Segment]) -> List<Junction> {
+  find_junctions(segments, snap, _ => [])
+}
 
 fn members_of(segments: [Segment]) -> List<List<Size>> {
-  junctions_of(segments).map(junction => junction.members)
+  edgeless_junctions(segments).map(junction => junction.members)
 }
 
 test "ends, crossings and an end on another segment are all junctions" {
-  junctions = junctions_of(segments_of("0,0 4,4  0,4 4,0  3,3 5,3"))
+  junctions = edgeless_junctions(segments_of("0,0 4,4  0,4 4,0  3,3 5,3"))
   expect junctions.map(junction => junction.at) == points_of("0,0 0,4 2,2 3,3 4,0 4,4 5,3")
   expect junctions.map(junction => junction.members) == [[0], [1], [0, 1], [0, 2], [1], [0], [2]]
   expect members_of([]).is_empty()
@@ -40,7 +42,7 @@ test "the junctions are those of exact geometry, even after turning and rounding
 ) {
   lines = drawn.filter(line => line.has_length())
   turned = turned_and_rounded(_, F64(degrees))
-  found = junctions_of(lines.map(line => line.placed(turned)))
+  found = edgeless_junctions(lines.map(line => line.placed(turned)))
   expected = exact_junctions(lines)
   expect found.size == expected.size
   for spot in expected {
@@ -57,7 +59,7 @@ test "two separate pieces of one line don't cross, though a float's rounding say
     first = Segment { from: along.scale(0.1), to: along.scale(1.3) }
     second = Segment { from: along.scale(1.4), to: along.scale(3.9) }
     seeming += Int(first.crossing(second) is not none)
-    expect junctions_of([first, second]).size == 4
+    expect edgeless_junctions([first, second]).size == 4
   }
 
   expect seeming > 0
@@ -77,14 +79,14 @@ test "among ends that nearly meet, no end or crossing is overlooked" (lines: Lis
       to: point(F64(line.to_x), F64(line.to_y)).scale(0.45 * snap) + apart,
     })
 
-    _ = junctions_of(segments) catch _ {
+    _ = edgeless_junctions(segments) catch _ {
       expect is_spread(segments.map(added => added.from))
         or is_spread(segments.map(added => added.to))
       _ = segments.pop()
     }
   }
 
-  found = junctions_of(segments)
+  found = edgeless_junctions(segments)
   for junction in found {
     expect not is_spread(junction.spots)
     expect junction.spots.all(spot => distance(spot, junction.at) <= 2.0 * snap)
@@ -109,6 +111,6 @@ test "among ends that nearly meet, no end or crossing is overlooked" (lines: Lis
 
 test "the order of the segments doesn't choose among ends that are in the same place" {
   segments = segments_of(each("0,0 4,0  0.00005,0 0,4", "0.00005,0 0,4  0,0 4,0"))
-  expect junctions_of(segments)[0]
+  expect edgeless_junctions(segments)[0]
     == Junction { at: point(0.0, 0.0), spots: points_of("0,0 0.00005,0"), members: [0, 1] }
 }

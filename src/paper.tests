@@ -4,19 +4,19 @@ import ./vertex { Vertex }
 import ./wedge { Degrees, Fold, Wedge }
 
 // Wedge k runs from ends[k] to ends[k + 1], and lies face up if k is even.
-type Folded { folds: List<Fold>, ends: List<Int> }
+type FlatPaper { folds: List<Fold>, ends: List<Int> }
 
 // `stack` lists some of the wedges from the bottom up. Returns the lower and upper layers that a
 // crease joins, if both are there.
-fn Folded.layers_joined(self, stack: [Int], crease: Int) -> (Int, Int)? {
+fn FlatPaper.layers_joined(self, stack: [Int], crease: Int) -> (Int, Int)? {
   a = try stack.find((crease - 1).floor_mod(@folds.size))
   b = try stack.find(crease)
   (min(a, b), max(a, b))
 }
 
-fn Folded.opens_rightward(self, crease: Int) -> Bool { @ends[crease + 1] > @ends[crease] }
+fn FlatPaper.opens_rightward(self, crease: Int) -> Bool { @ends[crease + 1] > @ends[crease] }
 
-fn Folded.is_possible(self, stack: [Int]) -> Bool {
+fn FlatPaper.is_possible(self, stack: [Int]) -> Bool {
   for crease, fold in @folds {
     (low, high) = @layers_joined(stack, crease) else continue
     at = @ends[crease]
@@ -40,7 +40,7 @@ fn Folded.is_possible(self, stack: [Int]) -> Bool {
   true
 }
 
-fn Folded.can_finish(self, stack: [Int]) -> Bool {
+fn FlatPaper.can_finish(self, stack: [Int]) -> Bool {
   if not @is_possible(stack) { return false }
   if stack.size == @folds.size { return true }
   for layer in 0..=stack.size {
@@ -59,7 +59,7 @@ pub fn paper_folds_flat(folds: [Fold], widths: [Int]) -> Bool {
   }
 
   // The paper has to come back to where it started, with the same face up.
-  ends[widths.size] == 0 and widths.size % 2 == 0 and Folded { folds, ends }.can_finish([])
+  ends[widths.size] == 0 and widths.size % 2 == 0 and FlatPaper { folds, ends }.can_finish([])
 }
 
 fn passes(folds: [Fold], widths: [Degrees]) -> Bool {

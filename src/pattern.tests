@@ -1,18 +1,18 @@
-import ./helpers { creases_of, points_of, ring_of }
+import ./helpers { numbered_creases, points_of, ring_of }
 import ./plane { Segment, distance, point }
 import ./wedge { Fold, Wedge }
 
 // The sheet is a square that's 10 across.
-fn pattern_of(texts: [Str]) -> Pattern {
-  Pattern(Sheet(points_of("0,0 10,0 10,10 0,10")), creases_of(texts))
+fn square_with(texts: [Str]) -> Pattern {
+  Pattern(Sheet(points_of("0,0 10,0 10,10 0,10")), numbered_creases(texts))
 }
 
 fn rings_of(texts: [Str]) -> List<List<Wedge>> {
-  pattern_of(texts).sites.map(site => site.vertex.wedges)
+  square_with(texts).sites.map(site => site.vertex.wedges)
 }
 
 test "creases become wedges, counterclockwise from the x axis" {
-  sites = pattern_of(["M 0,0 10,10", "V 5,10 5,5", "M 5,5 10,5"]).sites
+  sites = square_with(["M 0,0 10,10", "V 5,10 5,5", "M 5,5 10,5"]).sites
   expect sites.size == 1 and sites[0].at == point(5.0, 5.0) and sites[0].lines == [1, 2, 3]
   expect sites[0].vertex.wedges == ring_of("M45 M45 V135 M135")
 }
@@ -36,7 +36,7 @@ test "a crease that's drawn twice counts once" {
 }
 
 test "a mountain can't lie on a valley, but it may continue one" {
-  expect pattern_of([
+  expect square_with([
     "M 0,5 10,5",
     each("V 10,5 0,5", "V 4,5.00001 6,4.99999"),
   ]) fails :opposite_overlap(2, 1)
@@ -44,7 +44,7 @@ test "a mountain can't lie on a valley, but it may continue one" {
 }
 
 test "a crease lies on another even if its ends miss it on opposite sides" {
-  expect pattern_of(["V 0,5 10,5", "M 0,5.00006 10,4.99994"]) fails :opposite_overlap(2, 1)
+  expect square_with(["V 0,5 10,5", "M 0,5.00006 10,4.99994"]) fails :opposite_overlap(2, 1)
 
   straight = ring_of("V180 V180")
   expect rings_of(["V 0,5 10,5", each("V 2,5.00006 4,4.99994", "V 2,5 2.0005,5.00001")])
@@ -68,7 +68,7 @@ test "any crease with both ends on another is part of it, or else clashes with i
   whole = "V {near_line(0.0, rise, 0)} {near_line(10.0, rise, 0)}"
   ends = "{near_line(start, rise, start_miss)} {near_line(end, rise, end_miss)}"
   for creases in [[whole, "M {ends}"], ["M {ends}", whole]] {
-    expect pattern_of(creases) fails :opposite_overlap(2, 1)
+    expect square_with(creases) fails :opposite_overlap(2, 1)
   }
 
   for creases in [[whole, "V {ends}"], ["V {ends}", whole]] {
@@ -83,7 +83,7 @@ test "two creases also overlap if each has an end on the other" (
   rise = each(0, 3, -7)
   left = "V {near_line(0.0, rise, 0)} {near_line(9.0, rise, 0)}"
   right = "{near_line(1.0, rise, left_miss)} {near_line(10.0, rise, right_miss)}"
-  expect pattern_of([left, "M {right}"]) fails :opposite_overlap(2, 1)
+  expect square_with([left, "M {right}"]) fails :opposite_overlap(2, 1)
   expect rings_of([left, "V {right}"]).map(ring => ring.size) == [2, 2]
 }
 
@@ -92,7 +92,7 @@ test "a narrow wedge isn't an overlap" {
 }
 
 test "creases overlap just if the shorter stays within the snap distance of the longer" {
-  expect pattern_of(["M 5,5 10,5", "V 5,5 6,5.00009"]) fails :opposite_overlap(2, 1)
+  expect square_with(["M 5,5 10,5", "V 5,5 6,5.00009"]) fails :opposite_overlap(2, 1)
   expect rings_of(["M 5,5 10,5", "M 5,5 6,5.00009"]) == [ring_of("M360"), ring_of("M180 M180")]
   expect rings_of(["M 5,5 10,5", "V 5,5 6,5.00011"])[0].size == 2
 }
@@ -103,7 +103,7 @@ test "the stub of a crease that overshoots a junction doesn't overlap its neighb
 }
 
 test "ends are one vertex if none is over twice the snap distance from another" {
-  sites = pattern_of(["V 0,5 4.9999,5", "V 5.0001,5 10,5"]).sites
+  sites = square_with(["V 0,5 4.9999,5", "V 5.0001,5 10,5"]).sites
   expect sites.size == 1 and distance(sites[0].at, point(5.0, 5.0)) < 1e-12
   expect rings_of(["V 0,5 4.9999,5", "V 5.00011,5 10,5"]).map(ring => ring.size) == [1, 1]
 
@@ -123,7 +123,7 @@ test "ends are refused if they're strung out with no gap, unless they're all on 
   ends = ["4.99985", "4.99994", "5.00003", "5.00012"]
   row = List.filled_by(4, at => "V {ends[at]},5 {3 * at},10")
   expect rings_of(row[..3]).map(ring => ring.size) == [3]
-  expect pattern_of(row) fails :strung_out(1)
+  expect square_with(row) fails :strung_out(1)
 
   on_edge = List.filled_by(4, at => "V {ends[at]},0 {3 * at},10")
   expect rings_of(on_edge).is_empty()
@@ -146,8 +146,8 @@ test "creases that run side by side don't meet where they're split, or at the ed
 }
 
 test "a crease has to be on the sheet, and have some length" {
-  expect pattern_of(["M 0,0 1,1", each("V 5,5 5,11", "V -1e308,5 5,5")]) fails :outside(2)
-  expect pattern_of([each("V 5,5 5,5", "V 5,5 5,5.0002", "V 5,5 5,5.00029")]) fails :too_short(1)
+  expect square_with(["M 0,0 1,1", each("V 5,5 5,11", "V -1e308,5 5,5")]) fails :outside(2)
+  expect square_with([each("V 5,5 5,5", "V 5,5 5,5.0002", "V 5,5 5,5.00029")]) fails :too_short(1)
   expect rings_of(["V 5,5 5,5.00031"]) == [ring_of("V360"), ring_of("V360")]
 }
 

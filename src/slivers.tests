@@ -1,10 +1,10 @@
 import ./format { parse }
-import ./helpers { creases_of, points_of }
+import ./helpers { numbered_creases, points_of }
 
 const snap = 0.0001
 
 fn joined(texts: [Str]) -> List<WholeCrease> {
-  drawn = creases_of(texts)
+  drawn = numbered_creases(texts)
   Pieces(drawn, snap).join_slivers()
 }
 
