@@ -12,6 +12,12 @@ const warning = "The whole sheet is unproven: distant layers might still collide
 
 fn with_tool(scene: fn()) { scenarios.run(main, autostart: false, scene) }
 
+fn is_refused(result: CommandResult, word: Str) -> Bool {
+  result.exit_code == 2 and result.stdout == "" and result.stderr.contains(word)
+}
+
+// Verdicts, and the tolerance.
+
 test "a pass always says that the whole sheet is unproven" with scenarios {
   with_tool(() => {
     write_file("fish", fish_base)
@@ -55,6 +61,23 @@ test "the tolerance can be changed, within its range" with scenarios {
   })
 }
 
+test "a kink beside a short piece passes, unless a tolerance is given" with scenarios {
+  with_tool(() => {
+    input = "{square}valley 0,0.5 0.499900000000,0.5\nvalley 0.499900000000,0.5 0.5,0.5\n"
+      + "valley 0.5,0.5 1,0.507\n"
+    expect run_command("", input: input)
+      == CommandResult { stdout: "Locally foldable (2 interior vertices, none failing). {warning}" }
+    expect run_command("--tolerance 0.01", input: input) == CommandResult {
+      exit_code: 1,
+      stdout: "vertex (0.5, 0.5) on lines 3, 4: "
+        + "alternate angles sum to 179.197911 and 180.802089 degrees, not 180\n"
+        + "Cannot fold flat (2 interior vertices, 1 failing).\n",
+    }
+  })
+}
+
+// The three formats, and bad input.
+
 test "input that isn't a pattern gets no verdict" with scenarios {
   with_tool(() => {
     expect run_command("x")
@@ -65,6 +88,15 @@ test "input that isn't a pattern gets no verdict" with scenarios {
       exit_code: 2,
       stderr: "flatfold: line 2: the crease goes outside the sheet\n",
     }
+  })
+}
+
+test "a pattern may have comments, end its lines with CR, and list its sheet last" with scenarios {
+  with_tool(() => {
+    input = "# a triangle\rvalley 0,0 2,2 # the diagonal\rmountain 2,2 2,0\rmountain 2,2 0,2\r"
+      + "mountain 2,2 4,4\rsheet 0,0 0,8 8,0\r"
+    expect run_command("", input: input)
+      == CommandResult { stdout: "Locally foldable (1 interior vertex, none failing). {warning}" }
   })
 }
 
@@ -107,10 +139,6 @@ test "failures name a .cp file's lines, and a FOLD file's edges" with scenarios 
   })
 }
 
-fn is_refused(result: CommandResult, word: Str) -> Bool {
-  result.exit_code == 2 and result.stdout == "" and result.stderr.contains(word)
-}
-
 test "an unassigned crease, a gap or a hole gets no verdict" with scenarios {
   with_tool(() => {
     write_file(
@@ -133,6 +161,20 @@ test "an unassigned crease, a gap or a hole gets no verdict" with scenarios {
   })
 }
 
+test "a folded form gets no verdict" with scenarios {
+  with_tool(() => {
+    write_file(
+      "folded.fold",
+      `{"frame_classes": ["foldedForm"], `
+        + `"vertices_coords": [[0, 0, 0], [1, 0, 0], [1, 1, 0], [0.5, 0.5, 0.7]], `
+        + `"edges_vertices": [[0, 1], [1, 2], [2, 3], [3, 0], [0, 2]], `
+        + `"edges_assignment": ["B", "B", "B", "B", "V"]}`,
+    )
+
+    expect is_refused(run_command("folded.fold"), "foldedForm")
+  })
+}
+
 test "--format overrides a file's name" with scenarios {
   with_tool(() => {
     write_file("kink.txt", "{cp_square}3 0 5 5 5\n3 5 5 10 5.05\n")
@@ -151,6 +193,8 @@ test "--format overrides a file's name" with scenarios {
     }
   })
 }
+
+// Boxes.
 
 const strip = "sheet 0,0 20,0 20,4 0,4\nmountain 0,2 8,2\nvalley 2,2 2,4\nvalley 5,0 5,4\n"
   + "mountain 8,2 20,2\nvalley 12,0 12,4\nvalley 17,2 17,0\n"
@@ -244,6 +288,45 @@ test "a bad box gets no verdict, and nor does a bad pattern outside the box" wit
   })
 }
 
+const two_flaps = "sheet 0,0 20,0 20,4 0,4\nvalley 0,2 20,2\nvalley 5,0 5,2\nmountain 5,2 5,4\n"
+  + "valley 15,0 15,4\n"
+
+test "a second box is bad input" with scenarios {
+  with_tool(() => {
+    expect is_refused(run_command("--box 14,1,16,3 --box 4,1,6,3", input: two_flaps), "box")
+
+    write_file("--box", two_flaps)
+    expect run_command("--box 4,1,6,3 -- --box").exit_code == 1
+    expect run_command("--box 4,1,6,3", input: two_flaps) == CommandResult {
+      exit_code: 1,
+      stdout: "Cannot fold flat (1 interior vertex in the box, none failing). "
+        + "At least one vertex outside the box fails.\n",
+    }
+  })
+}
+
+table Choice | words: Str {
+  left_box   | "--box 4,1,6,3"
+  right_box  | "--box=14,1,16,3"
+  tolerance  | "--tolerance 0.5"
+  format     | "--format text"
+}
+
+test "no box is ever dropped, and the other options may repeat" with scenarios {
+  chosen = [each(Choice.all), each(Choice.all), each(Choice.all)]
+  with_tool(() => {
+    result = run_command(chosen.map(choice => choice.words).join(" "), input: two_flaps)
+    if chosen.count(choice => choice is :left_box | :right_box) > 1 {
+      expect is_refused(result, "--box")
+    } else {
+      expect result.exit_code == 1
+      expect result.stdout.contains("vertex (15, 2)") == not chosen.has(:left_box)
+    }
+  })
+}
+
+// Loose ends, overlaps and creases along the edge.
+
 test "ends that are scattered around a vertex are judged together" with scenarios {
   with_tool(() => {
     five = "{square}mountain 0,0.5 0.5,0.5\nmountain 0.5,0.5 1,1\nmountain 0.5,0.5 1,0\n"
@@ -261,6 +344,40 @@ test "ends that are scattered around a vertex are judged together" with scenario
       == CommandResult { stdout: "Locally foldable (1 interior vertex, none failing). {warning}" }
   })
 }
+
+test "ends that are too strung out to be one vertex are bad input" with scenarios {
+  with_tool(() => {
+    input = "{large_square}valley 4.99985,5 0,10\nvalley 4.99994,5 3,10\nvalley 5.00003,5 6,10\n"
+      + "valley 5.00012,5 9,10\n"
+    expect is_refused(run_command("", input: input), "strung out")
+  })
+}
+
+test "two creases of the same fold that overlap are one" with scenarios {
+  with_tool(() => {
+    expect run_command("", input: "{large_square}mountain 0,5 6,5\nmountain 10,5 4,5\n")
+      == CommandResult { stdout: "Locally foldable (2 interior vertices, none failing). {warning}" }
+  })
+}
+
+test "creases along a side are ignored, even if it's split a little out of line" with scenarios {
+  with_tool(() => {
+    write_file(
+      "edge.cp",
+      "1 0 0 5 -0.00008\n1 5 -0.00008 10 0\n1 10 0 10 10\n1 10 10 0 10\n1 0 10 0 0\n"
+        + "2 0 0 10 0\n3 0 0 10 0\n",
+    )
+
+    write_file(
+      "edge.txt",
+      "sheet 0,0 5,-0.00008 10,0 10,10 0,10\nmountain 0,0 10,0\nvalley 0,0 10,0",
+    )
+    expect run_command(each("edge.cp", "edge.txt"))
+      == CommandResult { stdout: "Locally foldable (0 interior vertices, none failing). {warning}" }
+  })
+}
+
+// Split creases and slivers.
 
 test "a sliver is part of the crease that it carries on, and otherwise bad input" with scenarios {
   with_tool(() => {
@@ -319,6 +436,24 @@ test "a piece that's longer than a sliver can overlap the other side of a narrow
     expect is_refused(run_command("", input: split), "overlaps")
   })
 }
+
+test "a piece that's longer than a sliver counts as one with a crease that it lies on"
+    with scenarios {
+  with_tool(() => {
+    others = "{large_square}mountain 5,5 10,5\nmountain 5,5 0,5\nvalley 5,5 10,4.2\n"
+    expect run_command("", input: "{others}mountain 5,5 10,5.8\n").exit_code == 0
+
+    split = "{others}mountain 5,5 5.0004,5.000064\nmountain 5.0004,5.000064 10,5.8\n"
+    expect run_command("", input: split) == CommandResult {
+      exit_code: 1,
+      stdout: "vertex (5, 5) on lines 2, 3, 4, 5: the number of creases is odd (3)\n"
+        + "vertex (5.0004, 5.000064) on lines 2, 5, 6: the number of creases is odd (3)\n"
+        + "Cannot fold flat (2 interior vertices, 2 failing).\n",
+    }
+  })
+}
+
+// The lines that a failure names.
 
 test "a failure names a sliver once, however many ends it carries on from" with scenarios {
   with_tool(() => {
@@ -408,128 +543,5 @@ test "a crease along the edge isn't named, even if it's close to a vertex" with 
     input = "{large_square}valley 0,0.00008 10,0.00008\nmountain 5,10 5,0.00015\n{sliver}"
     expect run_command("", input: input).stdout
       .starts_with("vertex (5, 0.00015) on line 3: the number of creases is odd (1)\n")
-  })
-}
-
-test "creases along a side are ignored, even if it's split a little out of line" with scenarios {
-  with_tool(() => {
-    write_file(
-      "edge.cp",
-      "1 0 0 5 -0.00008\n1 5 -0.00008 10 0\n1 10 0 10 10\n1 10 10 0 10\n1 0 10 0 0\n"
-        + "2 0 0 10 0\n3 0 0 10 0\n",
-    )
-
-    write_file(
-      "edge.txt",
-      "sheet 0,0 5,-0.00008 10,0 10,10 0,10\nmountain 0,0 10,0\nvalley 0,0 10,0",
-    )
-    expect run_command(each("edge.cp", "edge.txt"))
-      == CommandResult { stdout: "Locally foldable (0 interior vertices, none failing). {warning}" }
-  })
-}
-
-const two_flaps = "sheet 0,0 20,0 20,4 0,4\nvalley 0,2 20,2\nvalley 5,0 5,2\nmountain 5,2 5,4\n"
-  + "valley 15,0 15,4\n"
-
-test "a second box is bad input" with scenarios {
-  with_tool(() => {
-    expect is_refused(run_command("--box 14,1,16,3 --box 4,1,6,3", input: two_flaps), "box")
-
-    write_file("--box", two_flaps)
-    expect run_command("--box 4,1,6,3 -- --box").exit_code == 1
-    expect run_command("--box 4,1,6,3", input: two_flaps) == CommandResult {
-      exit_code: 1,
-      stdout: "Cannot fold flat (1 interior vertex in the box, none failing). "
-        + "At least one vertex outside the box fails.\n",
-    }
-  })
-}
-
-table Choice | words: Str {
-  left_box   | "--box 4,1,6,3"
-  right_box  | "--box=14,1,16,3"
-  tolerance  | "--tolerance 0.5"
-  format     | "--format text"
-}
-
-test "no box is ever dropped, and the other options may repeat" with scenarios {
-  chosen = [each(Choice.all), each(Choice.all), each(Choice.all)]
-  with_tool(() => {
-    result = run_command(chosen.map(choice => choice.words).join(" "), input: two_flaps)
-    if chosen.count(choice => choice is :left_box | :right_box) > 1 {
-      expect is_refused(result, "--box")
-    } else {
-      expect result.exit_code == 1
-      expect result.stdout.contains("vertex (15, 2)") == not chosen.has(:left_box)
-    }
-  })
-}
-
-test "a pattern may have comments, end its lines with CR, and list its sheet last" with scenarios {
-  with_tool(() => {
-    input = "# a triangle\rvalley 0,0 2,2 # the diagonal\rmountain 2,2 2,0\rmountain 2,2 0,2\r"
-      + "mountain 2,2 4,4\rsheet 0,0 0,8 8,0\r"
-    expect run_command("", input: input)
-      == CommandResult { stdout: "Locally foldable (1 interior vertex, none failing). {warning}" }
-  })
-}
-
-test "two creases of the same fold that overlap are one" with scenarios {
-  with_tool(() => {
-    expect run_command("", input: "{large_square}mountain 0,5 6,5\nmountain 10,5 4,5\n")
-      == CommandResult { stdout: "Locally foldable (2 interior vertices, none failing). {warning}" }
-  })
-}
-
-test "a piece that's longer than a sliver counts as one with a crease that it lies on"
-    with scenarios {
-  with_tool(() => {
-    others = "{large_square}mountain 5,5 10,5\nmountain 5,5 0,5\nvalley 5,5 10,4.2\n"
-    expect run_command("", input: "{others}mountain 5,5 10,5.8\n").exit_code == 0
-
-    split = "{others}mountain 5,5 5.0004,5.000064\nmountain 5.0004,5.000064 10,5.8\n"
-    expect run_command("", input: split) == CommandResult {
-      exit_code: 1,
-      stdout: "vertex (5, 5) on lines 2, 3, 4, 5: the number of creases is odd (3)\n"
-        + "vertex (5.0004, 5.000064) on lines 2, 5, 6: the number of creases is odd (3)\n"
-        + "Cannot fold flat (2 interior vertices, 2 failing).\n",
-    }
-  })
-}
-
-test "ends that are too strung out to be one vertex are bad input" with scenarios {
-  with_tool(() => {
-    input = "{large_square}valley 4.99985,5 0,10\nvalley 4.99994,5 3,10\nvalley 5.00003,5 6,10\n"
-      + "valley 5.00012,5 9,10\n"
-    expect is_refused(run_command("", input: input), "strung out")
-  })
-}
-
-test "a kink beside a short piece passes, unless a tolerance is given" with scenarios {
-  with_tool(() => {
-    input = "{square}valley 0,0.5 0.499900000000,0.5\nvalley 0.499900000000,0.5 0.5,0.5\n"
-      + "valley 0.5,0.5 1,0.507\n"
-    expect run_command("", input: input)
-      == CommandResult { stdout: "Locally foldable (2 interior vertices, none failing). {warning}" }
-    expect run_command("--tolerance 0.01", input: input) == CommandResult {
-      exit_code: 1,
-      stdout: "vertex (0.5, 0.5) on lines 3, 4: "
-        + "alternate angles sum to 179.197911 and 180.802089 degrees, not 180\n"
-        + "Cannot fold flat (2 interior vertices, 1 failing).\n",
-    }
-  })
-}
-
-test "a folded form gets no verdict" with scenarios {
-  with_tool(() => {
-    write_file(
-      "folded.fold",
-      `{"frame_classes": ["foldedForm"], `
-        + `"vertices_coords": [[0, 0, 0], [1, 0, 0], [1, 1, 0], [0.5, 0.5, 0.7]], `
-        + `"edges_vertices": [[0, 1], [1, 2], [2, 3], [3, 0], [0, 2]], `
-        + `"edges_assignment": ["B", "B", "B", "B", "V"]}`,
-    )
-
-    expect is_refused(run_command("folded.fold"), "foldedForm")
   })
 }
