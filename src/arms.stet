@@ -24,14 +24,14 @@ pub fn arms_at(junction: Junction, creases: [WholeCrease], sheet: Sheet) -> List
   for index in junction.members {
     crease = creases[index].crease
 
-    // The direction comes from the whole crease, so that snapping never bends it.
+    // The direction comes from the whole crease, so that an end that misses doesn't bend it.
     forward = direction_of(crease.segment)
     turn = possible_turn(crease.segment, sheet.coarsest_rounding())
     for (end, direction) in [
       (crease.segment.to, forward),
       (crease.segment.from, (forward + 180) % 360),
     ] {
-      if not junction.takes(end, sheet.snap) {
+      if not junction.takes(end, sheet.margin) {
         arms.push(Arm {
           line: crease.line,
           fold: crease.fold,
@@ -55,25 +55,25 @@ fn direction_of(segment: Segment) -> Degrees {
   (degrees + 360) % 360
 }
 
-// True if the arms lead the same way, and one stays within the snap distance of the other.
-fn Arm.overlaps(self, other: Arm, snap: F64) -> Bool {
+// True if the arms lead the same way, and one stays within the margin of the other.
+fn Arm.overlaps(self, other: Arm, margin: F64) -> Bool {
   difference = (@direction - other.direction).abs()
   angle = min(difference, 360 - difference)
 
   // The stub of a crease that overshoots a junction is close to everything there. So from a degree
   // up, the rest of its crease has to be close too.
   if angle >= 1 {
-    return angle < 90 and (@whole.covers(other.whole, snap) or other.whole.covers(@whole, snap))
+    return angle < 90 and (@whole.covers(other.whole, margin) or other.whole.covers(@whole, margin))
   }
 
   // Both arms count as starting at the junction, though each may miss it, on either side.
-  F64(angle).to_radians() * min(@length, other.length) <= snap
-    or @whole.distance_to(other.end) <= snap
-    or other.whole.distance_to(@end) <= snap
+  F64(angle).to_radians() * min(@length, other.length) <= margin
+    or @whole.distance_to(other.end) <= margin
+    or other.whole.distance_to(@end) <= margin
 }
 
 // A crease that's drawn twice is one crease. The longer arm stays, as its direction is more exact.
-pub fn without_overlaps(arms: [Arm], snap: F64) -> List<Arm> {
+pub fn without_overlaps(arms: [Arm], margin: F64) -> List<Arm> {
   // No arm is made up, and one is only dropped for an arm of the same fold that covers it.
   claim if succeeds {
     every other in result {
@@ -84,19 +84,19 @@ pub fn without_overlaps(arms: [Arm], snap: F64) -> List<Arm> {
   claim if succeeds {
     every arm in arms {
       any other in result {
-        identical(other, arm) or (other.fold == arm.fold and other.overlaps(arm, snap))
+        identical(other, arm) or (other.fold == arm.fold and other.overlaps(arm, margin))
       }
     }
   }
 
   var kept = List<Arm>()
   for arm in arms.sorted_by(arm => -arm.length) {
-    if kept.first_where(other => other.fold != arm.fold and other.overlaps(arm, snap))
+    if kept.first_where(other => other.fold != arm.fold and other.overlaps(arm, margin))
         is some(other) {
       fail CreaseError.opposite_overlap(max(arm.line, other.line), min(arm.line, other.line))
     }
 
-    if not kept.any(other => other.overlaps(arm, snap)) { kept.push(arm) }
+    if not kept.any(other => other.overlaps(arm, margin)) { kept.push(arm) }
   }
 
   kept

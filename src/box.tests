@@ -20,12 +20,12 @@ test "a box holds just what's within the margin in x and in y, whichever corners
   box = box_of(each("1,-20,3,-10", "3,-10,1,-20", "1,-10,3,-20", "3,-20,1,-10"))
   (x, is_x_in) = each((0.49, false), (0.5, true), (1.0, true), (3.5, true), (3.51, false))
   (y, is_y_in) = each((-20.51, false), (-20.5, true), (-15.0, true), (-9.5, true), (-9.49, false))
-  expect box.holds(point(x, y), snap: 0.5) == (is_x_in and is_y_in)
+  expect box.holds(point(x, y), margin: 0.5) == (is_x_in and is_y_in)
 }
 
 test "a box may be as large or as far away as a float allows" {
-  expect box_of("-1.7e308,1.7e308,1.7e308,-1.7e308").holds(point(1.0, 2.0), snap: 1e-7)
-  expect not box_of("1e308,0,1.7e308,5").holds(point(1.0, 2.0), snap: 1e-7)
+  expect box_of("-1.7e308,1.7e308,1.7e308,-1.7e308").holds(point(1.0, 2.0), margin: 1e-7)
+  expect not box_of("1e308,0,1.7e308,5").holds(point(1.0, 2.0), margin: 1e-7)
 }
 
 // The lengths here are exact, in billionths.
@@ -44,7 +44,7 @@ test "the margin ends at 1/100,000 of the sheet's size, on any sheet" (thousandt
   for gap in [margin, -margin, too_far, -too_far] {
     for (x, y) in [(at + gap, at), (at, at + gap), (at + gap, at - gap)] {
       box = box_of("{x}e-9,{y}e-9,{x}e-9,{y}e-9")
-      expect box.holds(pattern.sites[0].at, pattern.sheet.snap) == (gap.abs() == margin)
+      expect box.holds(pattern.sites[0].at, pattern.sheet.margin) == (gap.abs() == margin)
     }
   }
 }

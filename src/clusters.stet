@@ -3,6 +3,12 @@
 import ./grid { Grid }
 import ./plane { Point, Segment, distance, point }
 
+// Floats mustn't decide about ends that are exactly one or two margins apart, so the margin is
+// padded by a millionth. That's 1e-11 of the sheet's size, and a coordinate is rounded by up to
+// 1.1e-16 of itself. So it covers a sheet that's up to about 10,000 times its size from the origin.
+// A box needs less, since it adds a separate allowance for large coordinates.
+const float_padding = 1.000001
+
 // The different points where the segments that meet at `at` really end.
 pub data Cluster { at: Point, ends: List<Point> }
 
@@ -13,39 +19,40 @@ pub data StrungOut { segment: Size }
 // A point where segments end. `far_ends` has the other end of each, and `first` is one's position.
 data Spot { at: Point, first: Size, far_ends: List<Point> }
 
-// Ends within `snap` of one vertex can be twice that apart, so ends that are all that close to one
-// another are a cluster. Failing that, only ends within `snap` of each other are chained together.
+// Ends within `margin` of one vertex can be twice that apart, so ends that are all that close to
+// one another are a cluster. Failing that, only ends within `margin` of each other are chained
+// together.
 //
 // `on_edge` returns those of the points that are on the paper's edge.
 pub fn find_clusters(
   segments: [Segment],
-  snap: F64,
+  margin: F64,
   on_edge: fn([Point]) -> List<Point>,
 ) -> List<Cluster> {
-  require not segments.is_empty(), snap > 0.0
+  require not segments.is_empty(), margin > 0.0
 
-  reach = snap * 1.000001  // A float's rounding mustn't decide about ends that are `snap` apart.
+  padded = margin * float_padding
   var clusters = List<Cluster>()
-  for group in chains(spots_of(segments), 2.0 * reach) {
+  for group in chains(spots_of(segments), 2.0 * padded) {
     if group is [only] {
       clusters.push(Cluster { at: only.at, ends: [only.at] })
       continue
     }
 
-    is_one = fits(group, reach)
-      and not is_exactly_drawn(group, snap)
+    is_one = fits(group, padded)
+      and not is_exactly_drawn(group, margin)
       and on_edge(group.map(spot => spot.at)).is_empty()
 
-    for chain in if is_one { [group] } else { chains(group, reach) } {
+    for chain in if is_one { [group] } else { chains(group, padded) } {
       ends = chain.map(spot => spot.at)
       edge_ends = if is_one { [] } else { on_edge(ends) }
 
       // Nothing on the edge is judged, so there's nothing to guess there.
-      if edge_ends.size < ends.size and not fits(chain, reach) {
+      if edge_ends.size < ends.size and not fits(chain, padded) {
         fail StrungOut { segment: chain[0].first }
       }
 
-      clusters.push(Cluster { at: edge_ends.first() else middle_of(ends, reach), ends })
+      clusters.push(Cluster { at: edge_ends.first() else middle_of(ends, padded), ends })
     }
   }
 
@@ -72,7 +79,7 @@ fn spots_of(segments: [Segment]) -> List<Spot> {
 
 // Groups the spots that are linked by steps of up to `step`. Each group keeps their order.
 fn chains(spots: [Spot], step: F64) -> List<List<Spot>> {
-  grid = Grid(spots.map(spot => Segment { from: spot.at, to: spot.at }), reach: step)
+  grid = Grid(spots.map(spot => Segment { from: spot.at, to: spot.at }), radius: step)
   var groups = List<List<Spot>>(), is_taken = List.filled(spots.size, false)
   for start in 0..spots.size {
     if is_taken[start] { continue }
@@ -95,35 +102,37 @@ fn chains(spots: [Spot], step: F64) -> List<List<Spot>> {
   groups
 }
 
-fn fits(group: [Spot], reach: F64) -> Bool {
-  group.all(spot => group.all(other => distance(spot.at, other.at) <= 2.0 * reach))
+fn fits(group: [Spot], padded: F64) -> Bool {
+  group.all(spot => group.all(other => distance(spot.at, other.at) <= 2.0 * padded))
 }
 
 // True if the drawing shows that there's no vertex somewhere between the spots. Where three
 // segments end at one point, that's the vertex. And a guide that splits two neighboring creases
 // doesn't make them meet.
-fn is_exactly_drawn(group: [Spot], snap: F64) -> Bool {
+fn is_exactly_drawn(group: [Spot], margin: F64) -> Bool {
   if group.any(spot => spot.far_ends.size >= 3) { return true }
-  group is [one, other] and one.is_joint_beside(other, snap) and other.is_joint_beside(one, snap)
+  group is [one, other]
+    and one.is_joint_beside(other, margin)
+    and other.is_joint_beside(one, margin)
 }
 
 // True if each spot is a joint in a straight line, and this one's line misses the other spot, and
-// doesn't cross the other line within twice `snap` of it.
-fn Spot.is_joint_beside(self, other: Spot, snap: F64) -> Bool {
-  line = @straight_line(snap) else return false
-  other_line = other.straight_line(snap) else return false
-  line.offset(other.at).abs() > snap * max(1.0, 2.0 * line.steepness(other_line))
+// doesn't cross the other line within twice `margin` of it.
+fn Spot.is_joint_beside(self, other: Spot, margin: F64) -> Bool {
+  line = @straight_line(margin) else return false
+  other_line = other.straight_line(margin) else return false
+  line.offset(other.at).abs() > margin * max(1.0, 2.0 * line.steepness(other_line))
 }
 
-fn Spot.straight_line(self, snap: F64) -> Segment? {
+fn Spot.straight_line(self, margin: F64) -> Segment? {
   [from, to] = @far_ends else return none
   line = Segment { from, to }
-  if line.distance_to(@at) <= snap { line } else { none }
+  if line.distance_to(@at) <= margin { line } else { none }
 }
 
-// The first end that has all the others within reach, or else their average.
-fn middle_of(ends: [Point], reach: F64) -> Point {
-  if ends.first_where(end => ends.all(other => distance(end, other) <= reach)) is some(end) {
+// The first end that has all the others within the margin, or else their average.
+fn middle_of(ends: [Point], padded: F64) -> Point {
+  if ends.first_where(end => ends.all(other => distance(end, other) <= padded)) is some(end) {
     return end
   }
 

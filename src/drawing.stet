@@ -19,8 +19,8 @@ type Origin = as_drawn | joined_from(Pieces)
 
 // What's drawn has to be on the sheet. This fails if a sliver doesn't carry on from any crease.
 pub fn Drawing.new(sheet: Sheet, drawn: [Crease]) -> Drawing {
-  has_slivers = drawn.any(piece => is_sliver(piece.segment, sheet.snap))
-  origin: Origin = if has_slivers { :joined_from(Pieces(drawn, sheet.snap)) } else { :as_drawn }
+  has_slivers = drawn.any(piece => is_sliver(piece.segment, sheet.margin))
+  origin: Origin = if has_slivers { :joined_from(Pieces(drawn, sheet.margin)) } else { :as_drawn }
   var creases = match origin {
     :as_drawn => drawn.map(crease => WholeCrease { crease })
     :joined_from(pieces) => pieces.join_slivers()
@@ -33,7 +33,7 @@ pub fn Drawing.new(sheet: Sheet, drawn: [Crease]) -> Drawing {
 // A junction's members are positions in `creases`.
 pub fn Drawing.junctions(self) -> List<Junction> {
   segments = @creases.map(whole => whole.crease.segment)
-  find_junctions(segments, @sheet.snap, ends => @sheet.on_edge(ends)) catch e {
+  find_junctions(segments, @sheet.margin, ends => @sheet.on_edge(ends)) catch e {
     fail CreaseError.strung_out(@creases[e.segment].crease.line)
   }
 }
@@ -54,13 +54,13 @@ pub fn Drawing.lines_at(self, junction: Junction) -> List<Int> {
   claim every index in junction.members { result.has(@creases[index].crease.line) }
 
   // As judged, it's one of the junction's creases, or in the row of slivers that leads one there.
-  // This measures from the vertex, which may be twice the snap distance from its ends.
+  // This measures from the vertex, which may be twice the margin from its ends.
   var lines = List<Int>()
   for index in junction.members {
     whole = @creases[index]
     lines.push(whole.crease.line)
     for sliver in whole.slivers {
-      if whole.extension(sliver).distance_to(junction.at) <= 2.0 * @sheet.snap {
+      if whole.extension(sliver).distance_to(junction.at) <= 2.0 * @sheet.margin {
         lines.push(sliver.line)
       }
     }
@@ -75,7 +75,7 @@ pub fn Drawing.lines_at(self, junction: Junction) -> List<Int> {
   for spot in junction.spots {
     for index in pieces.near(spot) {
       piece = pieces.all[index]
-      if piece.segment.distance_to(spot) <= @sheet.snap
+      if piece.segment.distance_to(spot) <= @sheet.margin
           and not is_among(piece.line, judged)
           and not @sheet.is_along_edge(piece.segment) {
         others.push(piece.line)

@@ -9,26 +9,26 @@ pub type Grid {
   pub readonly cells: Map<(Int, Int), List<Size>>,
 }
 
-// A segment is filed under every cell that it comes within `reach` of, and perhaps a few more.
-pub fn Grid.new(segments: [Segment], reach: F64) -> Grid {
-  require not segments.is_empty(), reach > 0.0
+// A segment is filed under every cell that it comes within `radius` of, and perhaps a few more.
+pub fn Grid.new(segments: [Segment], radius: F64) -> Grid {
+  require not segments.is_empty(), radius > 0.0
 
   size = extent(segments.map(segment => segment.from) + segments.map(segment => segment.to))
-  var grid = Grid { cell_size: max(size / F64(segments.size).sqrt(), reach), cells: Map() }
-  margin = point(2.0 * reach, 2.0 * reach)  // It's doubled to leave room for rounding.
+  var grid = Grid { cell_size: max(size / F64(segments.size).sqrt(), radius), cells: Map() }
+  padding = point(2.0 * radius, 2.0 * radius)  // It's doubled to leave room for rounding.
   for index, segment in segments {
     pieces = floor(segment.length() / grid.cell_size) + 1
     for piece in 0..pieces {
       from = segment.at(F64(piece) / F64(pieces))
       to = segment.at(F64(piece + 1) / F64(pieces))
-      grid.add_to_box(index, from.min(to) - margin, from.max(to) + margin)
+      grid.add_to_box(index, from.min(to) - padding, from.max(to) + padding)
     }
   }
 
   grid
 }
 
-// The positions of all the segments within reach of a point, along with some that are farther.
+// The positions of all the segments within the radius of a point, along with some that are farther.
 pub fn Grid.near(self, spot: Point) -> [Size] {
   if @cells.get(@cell_of(spot)) is some(indexes) { indexes } else { [] }
 }

@@ -2,7 +2,7 @@ import ./helpers { points_of, turned_and_rounded }
 import ./lattice { Line, exact_junctions }
 import ./plane { point }
 
-const snap = 0.0001
+const margin = 0.0001
 
 fn segments_of(text: Str) -> List<Segment> {
   points_of(text).chunks(2).map(ends => Segment { from: ends[0], to: ends[1] })
@@ -10,7 +10,7 @@ fn segments_of(text: Str) -> List<Segment> {
 
 // The paper has no edge here.
 fn edgeless_junctions(segments: [Segment]) -> List<Junction> {
-  find_junctions(segments, snap, _ => [])
+  find_junctions(segments, margin, _ => [])
 }
 
 fn members_of(segments: [Segment]) -> List<List<Size>> {
@@ -24,14 +24,14 @@ test "ends, crossings and an end on another segment are all junctions" {
   expect members_of([]).is_empty()
 }
 
-test "an end joins a segment that it misses or overshoots by less than the snap distance" {
+test "an end joins a segment that it misses or overshoots by less than the margin" {
   near = each("2,0.00009", "2,-0.00009")
   expect members_of(segments_of("0,0 4,0  {near} 3,1")) == [[0], [0, 1], [1], [0]]
   expect members_of(segments_of("0,0 4,0  2,0.0002 3,1")) == [[0], [1], [1], [0]]
 }
 
 test "a shallow crossing that rounding has moved belongs to the junction that it came from" {
-  // The first two cross at x = 0.005, which is fifty snap distances from the third.
+  // The first two cross at x = 0.005, which is fifty margins from the third.
   segments = segments_of("-4,0 4,0  -5,-0.05005 5,0.04995  0,-1 0,1")
   expect members_of(segments).filter(members => members.size > 1) == [[0, 1, 2]]
 }
@@ -66,17 +66,17 @@ test "two separate pieces of one line don't cross, though a float's rounding say
 }
 
 fn is_spread(ends: [Point]) -> Bool {
-  ends.any(end => ends.any(other => distance(end, other) > 2.0 * snap))
+  ends.any(end => ends.any(other => distance(end, other) > 2.0 * margin))
 }
 
-// The ends are in two clusters, on a lattice whose step is 0.45 of the snap distance.
+// The ends are in two clusters, on a lattice whose step is 0.45 of the margin.
 test "among ends that nearly meet, no end or crossing is overlooked" (lines: List<Line>) {
-  apart = point(each(10.0, -10.0) * snap, 0.0)
+  apart = point(each(10.0, -10.0) * margin, 0.0)
   var segments = List<Segment>()
   for line in lines {
     segments.push(Segment {
-      from: point(F64(line.x), F64(line.y)).scale(0.45 * snap),
-      to: point(F64(line.to_x), F64(line.to_y)).scale(0.45 * snap) + apart,
+      from: point(F64(line.x), F64(line.y)).scale(0.45 * margin),
+      to: point(F64(line.to_x), F64(line.to_y)).scale(0.45 * margin) + apart,
     })
 
     _ = edgeless_junctions(segments) catch _ {
@@ -89,17 +89,17 @@ test "among ends that nearly meet, no end or crossing is overlooked" (lines: Lis
   found = edgeless_junctions(segments)
   for junction in found {
     expect not is_spread(junction.spots)
-    expect junction.spots.all(spot => distance(spot, junction.at) <= 2.0 * snap)
+    expect junction.spots.all(spot => distance(spot, junction.at) <= 2.0 * margin)
   }
 
   for index, segment in segments {
     for end in [segment.from, segment.to] {
-      expect found.count(junction => junction.takes(end, snap)) == 1
+      expect found.count(junction => junction.takes(end, margin)) == 1
     }
 
     for junction in found {
       expect junction.members.has(index)
-        == junction.spots.any(spot => segment.distance_to(spot) <= snap)
+        == junction.spots.any(spot => segment.distance_to(spot) <= margin)
     }
 
     for other, crossed in segments {

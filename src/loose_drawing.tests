@@ -57,14 +57,13 @@ fn loosened(rays: [Ray], edit rng: random.Rng) -> List<Ray> {
   var loose = copy rays, lone_end: Point? = none
   for edit ray in loose {
     if ray.segment.from != point(0.0, 0.0) { continue }
-    reach = 0.999 * margin * rng.float().sqrt()
+    miss = 0.999 * margin * rng.float().sqrt()
     match rng.below(5) {
       0 => {}
-      1 => ray.segment.from =
-        ray.segment.to.normalize_or_zero().scale([reach, -reach][rng.below(2)])
+      1 => ray.segment.from = ray.segment.to.normalize_or_zero().scale([miss, -miss][rng.below(2)])
       2 => ray.segment.from = lone_end.take() else ray.segment.from
       else => {
-        ray.segment.from = heading(360.0 * rng.float()).scale(reach)
+        ray.segment.from = heading(360.0 * rng.float()).scale(miss)
         lone_end = ray.segment.from
       }
     }

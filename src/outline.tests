@@ -15,7 +15,7 @@ fn pieces_of(text: Str) -> List<Segment> {
 fn scrambled(pieces: [Segment], seed: u64) -> List<Segment> {
   var rng = random.new(seed), parts = List<Segment>()
   for piece in pieces {
-    // Some splits are within the snap distance of the piece's start.
+    // Some splits are within the margin of the piece's start.
     shares = List.filled_by(rng.below(4), _ => rng.float() * [1.0, 0.00002][rng.below(2)])
     spots = [piece.from] + shares.sorted().map(share => piece.at(share)) + [piece.to]
     for at in 1..spots.size { parts.push(Segment { from: spots[at - 1], to: spots[at] }) }
@@ -28,11 +28,11 @@ fn scrambled(pieces: [Segment], seed: u64) -> List<Segment> {
   parts.map(part => if rng.below(2) == 0 { part } else { Segment { from: part.to, to: part.from } })
 }
 
-// On these sheets, the snap distance is 0.0001.
+// On these sheets, the margin is 0.0001.
 const square = "0,0 10,0 10,10 0,10 0,0"
 const three_sides = "10,0 10,10 0,10 0,0"
 
-test "an outline may be off by the snap distance, however it's split" (seed: u64) {
+test "an outline may be off by the margin, however it's split" (seed: u64) {
   outline = each(
     square,
     "{square}; {square}; 3,0 3,0",
@@ -115,7 +115,7 @@ test "pieces have the same edge as their corners do, even in a dent" (seed: u64,
 
   for side in sides {
     expect drawn.is_along_edge(side)
-    inward = point(-side.span().y, side.span().x).scale(listed.snap / side.length())
+    inward = point(-side.span().y, side.span().x).scale(listed.margin / side.length())
     for share in [0.0, 0.1, 0.5, 0.9] {
       for depth in [-1.1, -0.9, 0.0, 0.9, 1.1] {
         spot = side.at(share) + inward.scale(depth)

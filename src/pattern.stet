@@ -38,7 +38,7 @@ pub fn Pattern.new(take sheet: Sheet, creases: [Crease]) -> Pattern {
   var sites = List<Site>()
   for junction in drawing.junctions() {
     // This comes first because two creases may overlap all the way from edge to edge.
-    arms = without_overlaps(arms_at(junction, drawing.creases, sheet), sheet.snap)
+    arms = without_overlaps(arms_at(junction, drawing.creases, sheet), sheet.margin)
     if not sheet.is_interior(junction.at) { continue }
     lines = drawing.lines_at(junction)
     tolerance = tolerance_for(arms.map(arm => arm.possible_turn))

@@ -51,7 +51,7 @@ test "a crease lies on another even if its ends miss it on opposite sides" {
     == [straight, straight]
 }
 
-// How far an end is above a crease, in tenths of the snap distance.
+// How far an end is above a crease, in tenths of the margin.
 type Miss = Int where -9 <= it <= 9
 
 // A point at or just off the line through the sheet's center that rises by `rise` across the sheet.
@@ -91,7 +91,7 @@ test "a narrow wedge isn't an overlap" {
   expect rings_of(["M 5,5 10,5", "V 5,5 10,5.001"])[0].size == 2
 }
 
-test "creases overlap just if the shorter stays within the snap distance of the longer" {
+test "creases overlap just if the shorter stays within the margin of the longer" {
   expect square_with(["M 5,5 10,5", "V 5,5 6,5.00009"]) fails :opposite_overlap(2, 1)
   expect rings_of(["M 5,5 10,5", "M 5,5 6,5.00009"]) == [ring_of("M360"), ring_of("M180 M180")]
   expect rings_of(["M 5,5 10,5", "V 5,5 6,5.00011"])[0].size == 2
@@ -102,7 +102,7 @@ test "the stub of a crease that overshoots a junction doesn't overlap its neighb
   expect rings_of(["M 0,5 5.00015,5", "V 5,5 10,7", "V 5,5 5,0", "V 5,5 5,10"])[0].size == 5
 }
 
-test "ends are one vertex if none is over twice the snap distance from another" {
+test "ends are one vertex if none is over twice the margin from another" {
   sites = square_with(["V 0,5 4.9999,5", "V 5.0001,5 10,5"]).sites
   expect sites.size == 1 and distance(sites[0].at, point(5.0, 5.0)) < 1e-12
   expect rings_of(["V 0,5 4.9999,5", "V 5.00011,5 10,5"]).map(ring => ring.size) == [1, 1]
@@ -113,7 +113,7 @@ test "ends are one vertex if none is over twice the snap distance from another" 
     == [1, 2, 1]
 }
 
-test "an end has to be within the snap distance of a point where three others are" {
+test "an end has to be within the margin of a point where three others are" {
   three = ["V 0,5 5,5", "V 5,5 10,5", "V 5,0 5,5"]
   expect rings_of(three + ["M 5,5.00009 5,10"]).map(ring => ring.size) == [4]
   expect rings_of(three + ["M 5,5.00011 5,10"]).map(ring => ring.size) == [3, 1]
@@ -151,7 +151,7 @@ test "a crease has to be on the sheet, and have some length" {
   expect rings_of(["V 5,5 5,5.00031"]) == [ring_of("V360"), ring_of("V360")]
 }
 
-// Each step is 0.4 of the snap distance, so these ends are too close together to tell apart well.
+// Each step is 0.4 of the margin, so these ends are too close together to tell apart well.
 type Nudge = Int where -6 <= it <= 6
 data Scribble { fold: Fold, x: Nudge, y: Nudge, to_x: Nudge, to_y: Nudge, is_long: Bool }
 
@@ -161,11 +161,11 @@ test "creases that nearly meet never cause a panic" (scribbles: List<Scribble>, 
   var creases = List<Crease>()
   for scribble in scribbles {
     from = center + point(F64(scribble.x), F64(scribble.y)).scale(0.00004)
-    reach = point(F64(scribble.to_x), F64(scribble.to_y))
+    offset = point(F64(scribble.to_x), F64(scribble.to_y))
     to = if scribble.is_long {
-      point(5.0, 5.0) + reach.scale(0.5)
+      point(5.0, 5.0) + offset.scale(0.5)
     } else {
-      center + reach.scale(0.00004)
+      center + offset.scale(0.00004)
     }
 
     if distance(from, to) <= 0.00031 { continue }

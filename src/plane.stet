@@ -66,9 +66,9 @@ pub fn Segment.distance_to(self, other: Point) -> F64 {
   distance(@at(fraction.clamp(0.0, 1.0)), other)
 }
 
-// True if all of the other segment is within `reach` of this one.
-pub fn Segment.covers(self, other: Segment, reach: F64) -> Bool {
-  @distance_to(other.from) <= reach and @distance_to(other.to) <= reach
+// True if all of the other segment is within `radius` of this one.
+pub fn Segment.covers(self, other: Segment, radius: F64) -> Bool {
+  @distance_to(other.from) <= radius and @distance_to(other.to) <= radius
 }
 
 // Where two segments pass through each other. It's none if they're apart, or only touch.

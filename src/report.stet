@@ -46,17 +46,18 @@ pub fn report_in_box(
   claim if verdict is :not_foldable(failures) {
     result.starts_with(
       failure_lines(
-        failures.filter(failure => box.holds(failure.at, pattern.sheet.snap)),
+        failures.filter(failure => box.holds(failure.at, pattern.sheet.margin)),
         numbering,
       ) + "Cannot fold flat ("
     )
   }
 
-  snap = pattern.sheet.snap
-  vertices = "{interior_vertices(pattern.sites.count(site => box.holds(site.at, snap)))} in the box"
+  margin = pattern.sheet.margin
+  vertices =
+    "{interior_vertices(pattern.sites.count(site => box.holds(site.at, margin)))} in the box"
   :not_foldable(failures) = verdict else return report_pass(vertices)
 
-  listed = failures.filter(failure => box.holds(failure.at, snap))
+  listed = failures.filter(failure => box.holds(failure.at, margin))
   if listed.is_empty() {
     "Cannot fold flat ({vertices}, none failing). At least one vertex outside the box fails.\n"
   } else {

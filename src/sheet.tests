@@ -42,7 +42,7 @@ test "an outline that isn't a sheet is refused" {
   star = "0,10 6,-8 -9,3 9,3 -6,-8"
   expect Sheet(points_of(each(line, bow_tie, dart, star))) fails :not_convex
 
-  // A dent is only allowed if it's no deeper than the snap distance.
+  // A dent is only allowed if it's no deeper than the margin.
   expect Sheet(points_of("0,0 5,{each("0.00004", "0.00009")} 10,0 10,10 0,10")) succeeds
   expect Sheet(points_of("0,0 5,0.00011 10,0 10,10 0,10")) fails :not_convex
 }
@@ -81,7 +81,7 @@ test "a sharp corner doesn't reach beyond its tip" {
   expect not sheet.contains(point(each(1.000011, 1.005), 0.0))
 }
 
-test "an edge is still an edge if it's drawn in steps that are shorter than the snap distance" {
+test "an edge is still an edge if it's drawn in steps that are shorter than the margin" {
   // The corner at 1,1 is cut off, in 200 steps.
   cut = List.filled_by(201, step => point(1.0 - F64(step) * 5e-6, 0.999 + F64(step) * 5e-6))
   sheet = Sheet(points_of("0,1 0,0 1,0") + cut)
@@ -130,7 +130,7 @@ const dial = [
   (4, -3),
 ]
 
-test "the edge is what's within the snap distance of the outline, on blunt and sharp sheets" (
+test "the edge is what's within the margin of the outline, on blunt and sharp sheets" (
   chosen: [Bool; 12],
   is_clockwise: Bool,
   degrees: u8,
@@ -155,8 +155,8 @@ test "the edge is what's within the snap distance of the outline, on blunt and s
         }
 
         gap = sides.map(((from, to)) => spot.distance_to(from, to)).min() else panic("it has sides")
-        if (gap - sheet.snap).abs() < 0.001 { continue }  // Rounding decides these.
-        is_on_edge = gap < sheet.snap
+        if (gap - sheet.margin).abs() < 0.001 { continue }  // Rounding decides these.
+        is_on_edge = gap < sheet.margin
         expect sheet.contains(spot.turned(degrees)) == (is_on_edge or spot.is_inside(sides))
         expect sheet.is_interior(spot.turned(degrees)) == (not is_on_edge and spot.is_inside(sides))
       }
@@ -164,9 +164,9 @@ test "the edge is what's within the snap distance of the outline, on blunt and s
   }
 }
 
-test "the snap distance is 1/100,000 of the longer side of the box around the sheet" {
+test "the margin is 1/100,000 of the longer side of the box around the sheet" {
   sheet = Sheet(points_of(each("-3,1 1,1 0,2", "7,-3 8,0 7,1")))
-  expect (sheet.snap - 0.00004).abs() < 1e-15
+  expect (sheet.margin - 0.00004).abs() < 1e-15
 }
 
 // Where a side is split, in ten-thousandths of its length.
@@ -195,7 +195,7 @@ test "listing more points along the sides leaves the same sheet, however they're
     side = Segment { from, to: shape[(at + 1) % shape.size] }
     expect sheet.is_along_edge(Segment { from: turned(side.from), to: turned(side.to) })
 
-    inward = point(-side.span().y, side.span().x).scale(sheet.snap / side.length())
+    inward = point(-side.span().y, side.span().x).scale(sheet.margin / side.length())
     for share in [0.1, 0.5, 0.9] {
       for depth in [-1.3, -0.7, 0.0, 0.7, 1.3] {
         spot = turned(side.at(share) + inward.scale(depth))
@@ -224,24 +224,24 @@ test "a segment is along the edge just if it stays near it, however the side is 
 ) {
   if start.along == end.along { return }
   turn = point(F64(degrees).to_radians().cos(), F64(degrees).to_radians().sin())
-  snap = Sheet(points_of("0,0 10,0 10,10 0,10").map(corner => corner.rotate(turn))).snap
+  margin = Sheet(points_of("0,0 10,0 10,10 0,10").map(corner => corner.rotate(turn))).margin
 
   // The side bulges, is dented, or does both.
   lowest = each(-0.9, 0.0, -0.45)
   var inner = bends.filter(bend => 0 < bend.along < 100).sorted_by(bend => bend.along)
   inner.dedup_by(bend => bend.along)
   bottom = points_of("0,0")
-    + inner.map(bend => point(F64(bend.along) / 10.0, (lowest + 0.009 * F64(bend.up)) * snap))
+    + inner.map(bend => point(F64(bend.along) / 10.0, (lowest + 0.009 * F64(bend.up)) * margin))
     + points_of("10,0")
 
   ends = [start, end].sorted_by(bend => bend.along).map(bend => {
     x = F64(bend.along) / 10.0
-    point(x, height_at(bottom, x) + 0.018 * F64(bend.up - 50) * snap)
+    point(x, height_at(bottom, x) + 0.018 * F64(bend.up - 50) * margin)
   })
 
   passed = bottom.filter(spot => ends[0].x <= spot.x <= ends[1].x)
   gap = passed.map(spot => height_at(ends, spot.x) - spot.y).max() else 0.0
-  if (gap - snap).abs() < 0.001 * snap { return }  // Rounding decides these.
+  if (gap - margin).abs() < 0.001 * margin { return }  // Rounding decides these.
 
   corners = (bottom + points_of("10,10 0,10")).map(corner => corner.rotate(turn))
   pieces = List.filled_by(corners.size, at => Segment {
@@ -251,7 +251,7 @@ test "a segment is along the edge just if it stays near it, however the side is 
 
   segment = Segment { from: ends[0].rotate(turn), to: ends[1].rotate(turn) }
   for sheet in [Sheet(corners), Sheet.from_outline(pieces)] {
-    expect sheet.is_along_edge(segment) == (gap < snap)
+    expect sheet.is_along_edge(segment) == (gap < margin)
   }
 }
 
@@ -268,7 +268,7 @@ test "a disc is a sheet, however finely it's drawn" {
   }
 }
 
-// The corners are on a small lattice, so any dent is far deeper than the snap distance.
+// The corners are on a small lattice, so any dent is far deeper than the margin.
 type Place = Int where 0 <= it <= 3
 
 test "an outline is a sheet just if no corner is on the wrong side of any of its sides" (

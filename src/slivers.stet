@@ -5,11 +5,11 @@ import ./grid { Grid }
 import ./plane { Point, Segment, distance }
 import ./wedge { Fold }
 
-// A sliver's greatest length, in snap distances. Both ends of a crease that's this short could snap
-// to one point, and it would vanish.
+// A sliver's greatest length, in margins. Both ends of a crease that's this short could join one
+// vertex, and it would vanish.
 const max_length = 3.0
 
-// How much farther rounding can put one piece from a crease's line than another, in snap distances.
+// How much farther rounding can put one piece from a crease's line than another, in margins.
 const rounding = 0.25
 
 // A crease that's been lengthened to the tips of its slivers, if it has any.
@@ -26,20 +26,19 @@ pub fn WholeCrease.extension(self, sliver: Sliver) -> Segment {
   }
 }
 
-pub fn is_sliver(segment: Segment, snap: F64) -> Bool { segment.length() <= max_length * snap }
+pub fn is_sliver(segment: Segment, margin: F64) -> Bool { segment.length() <= max_length * margin }
 
 // Creases and slivers as they were drawn, with a grid to look them up in.
-pub type Pieces { pub readonly all: [Crease], snap: F64, grid: Grid }
+pub type Pieces { pub readonly all: [Crease], margin: F64, grid: Grid }
 
 // The pieces have to be on the sheet.
-pub fn Pieces.new(all: [Crease], snap: F64) -> Pieces {
-  require not all.is_empty(), snap > 0.0
+pub fn Pieces.new(all: [Crease], margin: F64) -> Pieces {
+  require not all.is_empty(), margin > 0.0
 
-  Pieces { all, snap, grid: Grid(all.map(piece => piece.segment), reach: snap) }
+  Pieces { all, margin, grid: Grid(all.map(piece => piece.segment), radius: margin) }
 }
 
-// The positions of all the pieces within the snap distance of a point, and of some that are
-// farther.
+// The positions of all the pieces within the margin of a point, and of some that are farther.
 pub fn Pieces.near(self, spot: Point) -> [Size] { @grid.near(spot) }
 
 // Fails if a sliver doesn't carry on from any crease.
@@ -47,19 +46,19 @@ pub fn Pieces.join_slivers(self) -> List<WholeCrease> {
   var joined = @all.map(piece => WholeCrease { crease: piece })
   links = @all_links()
   for index, piece in @all {
-    if not is_sliver(piece.segment, @snap) { continue }
+    if not is_sliver(piece.segment, @margin) { continue }
     rivals = links.get(index) else fail CreaseError.too_short(piece.line)
     best = rivals.max_by(link => link.fit) else panic("a sliver is listed by its first link")
 
     // Creases that overlap, or close a narrow wedge, come to the same place, so they share it.
     for link in rivals {
-      if link.end.points_with(best.end) and link.stray <= best.stray + rounding * @snap {
+      if link.end.points_with(best.end) and link.stray <= best.stray + rounding * @margin {
         joined[link.end.crease].add(piece.line, link)
       }
     }
   }
 
-  joined.filter(whole => not is_sliver(whole.crease.segment, @snap))
+  joined.filter(whole => not is_sliver(whole.crease.segment, @margin))
 }
 
 fn WholeCrease.add(edit self, line: Int, link: Link) {
@@ -99,7 +98,7 @@ data Link { end: End, tip: Point, stray: F64, fit: F64 }
 fn Pieces.all_links(self) -> Map<Size, List<Link>> {
   var links = Map<Size, List<Link>>()
   for index, piece in @all {
-    if is_sliver(piece.segment, @snap) { continue }
+    if is_sliver(piece.segment, @margin) { continue }
     for (is_start, outward) in [(true, piece.segment.reversed()), (false, piece.segment)] {
       end = End { crease: index, is_start, fold: piece.fold, outward }
       for sliver, link in @links_from(end) { links.get_or_insert(sliver, []).push(link) }
@@ -112,16 +111,18 @@ fn Pieces.all_links(self) -> Map<Size, List<Link>> {
 // Follows the slivers that carry on from an end, and those that carry on from them.
 fn Pieces.links_from(self, end: End) -> Map<Size, Link> {
   var links = Map<Size, Link>()
-  var open: List<Link> = [Link { end, tip: end.outward.to, stray: 0.0, fit: @snap }]
+  var open: List<Link> = [Link { end, tip: end.outward.to, stray: 0.0, fit: @margin }]
   while open.pop() is some(last) {
     for index in @near(last.tip) {
       Crease { fold, segment, .. } = @all[index]
-      if not is_sliver(segment, @snap) or fold != end.fold or links.has(index) { continue }
+      if not is_sliver(segment, @margin) or fold != end.fold or links.has(index) { continue }
 
       is_forward = end.beyond(segment.from) <= end.beyond(segment.to)
       Segment { from, to } = if is_forward { segment } else { segment.reversed() }
       stray = end.stray(segment)
-      if distance(from, last.tip) > @snap or end.beyond(from) < -@snap or stray > @snap { continue }
+      if distance(from, last.tip) > @margin or end.beyond(from) < -@margin or stray > @margin {
+        continue
+      }
 
       room = min(@room_at(last.tip, end, stray), @room_at(from, end, stray))
       link = Link { end, tip: to, stray, fit: min(last.fit, room - stray) }
@@ -133,13 +134,13 @@ fn Pieces.links_from(self, end: End) -> Map<Size, Link> {
   links
 }
 
-// How far a joint is from every other crease, up to `snap`. Pieces of the end's fold don't count
+// How far a joint is from every other crease, up to `margin`. Pieces of the end's fold don't count
 // if they stray no farther than the sliver does, with a little extra for rounding.
 fn Pieces.room_at(self, joint: Point, end: End, stray: F64) -> F64 {
-  var room = @snap
+  var room = @margin
   for index in @near(joint) {
     piece = @all[index]
-    if piece.fold != end.fold or end.stray(piece.segment) > stray + rounding * @snap {
+    if piece.fold != end.fold or end.stray(piece.segment) > stray + rounding * @margin {
       room = min(room, piece.segment.distance_to(joint))
     }
   }

@@ -1,18 +1,18 @@
 import ./format { parse }
 import ./helpers { numbered_creases, points_of }
 
-const snap = 0.0001
+const margin = 0.0001
 
 fn joined(texts: [Str]) -> List<WholeCrease> {
   drawn = numbered_creases(texts)
-  Pieces(drawn, snap).join_slivers()
+  Pieces(drawn, margin).join_slivers()
 }
 
 fn ends_of(texts: [Str]) -> List<Point> {
   joined(texts).flat_map(whole => [whole.crease.segment.from, whole.crease.segment.to])
 }
 
-test "a sliver may miss its crease's end and line by the snap distance" {
+test "a sliver may miss its crease's end and line by the margin" {
   sliver = each("V 5.00009,0 5.0002,0.00009", "V 5.0002,0.00009 4.99995,0")
   expect ends_of(["V 0,0 5,0", sliver]) == points_of("0,0 5.0002,0.00009")
 }

@@ -7,9 +7,9 @@ import ./plane { Point, Segment, distance, point }
 import ./sheet { Sheet }
 
 // Each piece keeps its crease's number in the hundreds of its own.
-fn split(crease: Crease, snap: F64, edit rng: random.Rng) -> List<Crease> {
-  var spots = [crease.segment.from] + cuts(crease.segment, snap, edit rng)
-  spots += cuts(crease.segment.reversed(), snap, edit rng).reversed() + [crease.segment.to]
+fn split(crease: Crease, margin: F64, edit rng: random.Rng) -> List<Crease> {
+  var spots = [crease.segment.from] + cuts(crease.segment, margin, edit rng)
+  spots += cuts(crease.segment.reversed(), margin, edit rng).reversed() + [crease.segment.to]
 
   var pieces = List<Crease>()
   for at in 1..spots.size {
@@ -25,11 +25,11 @@ fn split(crease: Crease, snap: F64, edit rng: random.Rng) -> List<Crease> {
   pieces
 }
 
-// Up to three slivers from a segment's start. Some have no length, or less than the snap distance.
-fn cuts(segment: Segment, snap: F64, edit rng: random.Rng) -> List<Point> {
+// Up to three slivers from a segment's start. Some have no length, or less than the margin.
+fn cuts(segment: Segment, margin: F64, edit rng: random.Rng) -> List<Point> {
   var spots = List<Point>(), length = 0.0
   for _ in 0..rng.below(4) {
-    length += [0.0, 1.0, 2.9, 2.9][rng.below(4)] * rng.float() * snap
+    length += [0.0, 1.0, 2.9, 2.9][rng.below(4)] * rng.float() * margin
     spots.push(rounded(segment.at(length / segment.length())))
   }
 
@@ -54,7 +54,7 @@ test "splitting slivers off its creases leaves a drawing's vertices and verdict 
   }
 
   var pieces = List<Crease>()
-  for crease in creases { pieces += split(crease, sheet.snap, edit rng) }
+  for crease in creases { pieces += split(crease, sheet.margin, edit rng) }
   rng.shuffle(edit pieces)
 
   (whole, pieced) = (Pattern(sheet, creases).sites, Pattern(sheet, pieces).sites)
@@ -70,20 +70,20 @@ test "splitting slivers off its creases leaves a drawing's vertices and verdict 
     expect near.size == 1 and near[0].vertex.wedges.size == wedges.size
     expect Set.of(near[0].lines.map(line => line / 100 * 100)) == Set.of(site.lines)
     for piece in pieces {
-      if piece.segment.distance_to(site.at) < 0.5 * sheet.snap {
+      if piece.segment.distance_to(site.at) < 0.5 * sheet.margin {
         expect near[0].lines.has(piece.line)
       }
     }
   }
 }
 
-// Mountains come down from the top edge, and end within `snap` of a point that's just above 3,3.
-fn loose_fan(snap: F64, edit rng: random.Rng) -> List<Crease> {
-  middle = point(3.0, 3.0 + 2.2 * snap * rng.float())
+// Mountains come down from the top edge, and end within `margin` of a point that's just above 3,3.
+fn loose_fan(margin: F64, edit rng: random.Rng) -> List<Crease> {
+  middle = point(3.0, 3.0 + 2.2 * margin * rng.float())
   var creases = List<Crease>()
   for at in 1..=2 + rng.below(4) {
     radians = (360.0 * rng.float()).to_radians()
-    end = middle + point(radians.cos(), radians.sin()).scale(0.999 * snap)
+    end = middle + point(radians.cos(), radians.sin()).scale(0.999 * margin)
     segment = Segment { from: point(F64(at), 6.0), to: end }
     creases.push(Crease { line: at, fold: :mountain, segment })
   }
@@ -92,12 +92,12 @@ fn loose_fan(snap: F64, edit rng: random.Rng) -> List<Crease> {
 }
 
 // A valley from the left edge, whose row of slivers runs through 3,3 and ends well beyond it.
-fn valley_with_row(snap: F64, edit rng: random.Rng) -> List<Crease> {
-  var pieces = List<Crease>(), from = point(0.0, 3.0), to = point(3.0 - 5.0 * snap, 3.0)
-  while from.x < 3.0 + 5.0 * snap {
+fn valley_with_row(margin: F64, edit rng: random.Rng) -> List<Crease> {
+  var pieces = List<Crease>(), from = point(0.0, 3.0), to = point(3.0 - 5.0 * margin, 3.0)
+  while from.x < 3.0 + 5.0 * margin {
     pieces.push(Crease { line: 100 + pieces.size, fold: :valley, segment: Segment { from, to } })
     from = to
-    to.x += (0.1 + 2.8 * rng.float()) * snap
+    to.x += (0.1 + 2.8 * rng.float()) * margin
   }
 
   pieces
@@ -110,10 +110,10 @@ test "a loose vertex names every piece that reaches it, and none of a crease tha
   var rng = random.new(seed)
   sheet = Sheet(points_of("0,0 6,0 6,6 0,6"))
   for _ in 0..20 {
-    fan = loose_fan(sheet.snap, edit rng)
-    pieces = fan + valley_with_row(sheet.snap, edit rng)
+    fan = loose_fan(sheet.margin, edit rng)
+    pieces = fan + valley_with_row(sheet.margin, edit rng)
     reaching = pieces
-      .filter(piece => fan.any(ray => piece.segment.distance_to(ray.segment.to) <= sheet.snap))
+      .filter(piece => fan.any(ray => piece.segment.distance_to(ray.segment.to) <= sheet.margin))
       .map(piece => piece.line)
 
     sites = Pattern(sheet, pieces).sites
@@ -123,13 +123,13 @@ test "a loose vertex names every piece that reaches it, and none of a crease tha
   }
 }
 
-// A valley from the left edge, and a row of slivers that wander within `snap` of its line.
-fn valley_with_wavy_row(snap: F64, edit rng: random.Rng) -> List<Crease> {
+// A valley from the left edge, and a row of slivers that wander within `margin` of its line.
+fn valley_with_wavy_row(margin: F64, edit rng: random.Rng) -> List<Crease> {
   var pieces = List<Crease>(), from = point(0.0, 3.0), to = point(3.0, 3.0)
   for line in 100..102 + rng.below(5) {
     pieces.push(Crease { line, fold: :valley, segment: Segment { from, to } })
     from = to
-    to = point(to.x + (0.5 + 1.5 * rng.float()) * snap, 3.0 + (2.0 * rng.float() - 1.0) * snap)
+    to = point(to.x + (0.5 + 1.5 * rng.float()) * margin, 3.0 + (2.0 * rng.float() - 1.0) * margin)
   }
 
   pieces
@@ -140,19 +140,19 @@ test "a vertex names every piece that reaches it, however slivers bend their cre
   var rng = random.new(seed)
   sheet = Sheet(points_of("0,0 6,0 6,6 0,6"))
   for _ in 0..20 {
-    valley = valley_with_wavy_row(sheet.snap, edit rng)
+    valley = valley_with_wavy_row(sheet.margin, edit rng)
     beside = valley[rng.below(valley.size)].segment.at(0.1 + 0.9 * rng.float())
-    end = beside - point(0.0, 4.0 * rng.float() * sheet.snap)
+    end = beside - point(0.0, 4.0 * rng.float() * sheet.margin)
     pieces = valley
       + [Crease { line: 1, fold: :mountain, segment: Segment { from: point(2.0, 0.0), to: end } }]
 
     sites = Pattern(sheet, pieces).sites.filter(site => site.lines.has(1))
     site = sites.min_by(site => distance(site.at, end)) else panic("the mountain ends there")
     for piece in pieces {
-      if piece.segment.distance_to(end) <= sheet.snap { expect site.lines.has(piece.line) }
+      if piece.segment.distance_to(end) <= sheet.margin { expect site.lines.has(piece.line) }
     }
 
-    // The valley's tip may be `snap` below its line, and joins an end that's twice that from it.
-    if end.y < 3.0 - 3.01 * sheet.snap { expect site.lines == [1] }
+    // The valley's tip may be `margin` below its line, and joins an end that's twice that from it.
+    if end.y < 3.0 - 3.01 * sheet.margin { expect site.lines == [1] }
   }
 }

@@ -73,8 +73,8 @@ fan() {
     for (i = 0; i < n; i++) {
       angle = 8 * atan2(1, 1) * (i == 2 || i == 3 ? i - share : i) / n
       x = cos(angle); y = sin(angle)
-      reach = sqrt(x * x > y * y ? x * x : y * y)
-      printf "%s 0,0 %.9f,%.9f\n", ('"$2"' ? "mountain" : "valley"), x / reach, y / reach
+      longer = sqrt(x * x > y * y ? x * x : y * y)
+      printf "%s 0,0 %.9f,%.9f\n", ('"$2"' ? "mountain" : "valley"), x / longer, y / longer
     }
   }' > fan
 }
