@@ -7,7 +7,7 @@ import ./plane { Point, Segment, distance, point }
 // padded by a millionth. That's 1e-11 of the sheet's size, and a coordinate is rounded by up to
 // 1.1e-16 of itself. So it covers a sheet that's up to about 10,000 times its size from the origin.
 // A box needs less, since it adds a separate allowance for large coordinates.
-const float_padding = 1.000001
+fn padded(margin: F64) -> F64 { margin * 1.000001 }
 
 // The different points where the segments that meet at `at` really end.
 pub data Cluster { at: Point, ends: List<Point> }
@@ -31,32 +31,42 @@ pub fn find_clusters(
 ) -> List<Cluster> {
   require not segments.is_empty(), margin > 0.0
 
-  padded = margin * float_padding
   var clusters = List<Cluster>()
-  for group in chains(spots_of(segments), 2.0 * padded) {
+  for group in chains(spots_of(segments), 2.0 * padded(margin)) {
     if group is [only] {
       clusters.push(Cluster { at: only.at, ends: [only.at] })
-      continue
-    }
-
-    is_one = fits(group, padded)
-      and not is_exactly_drawn(group, margin)
-      and on_edge(group.map(spot => spot.at)).is_empty()
-
-    for chain in if is_one { [group] } else { chains(group, padded) } {
-      ends = chain.map(spot => spot.at)
-      edge_ends = if is_one { [] } else { on_edge(ends) }
-
-      // Nothing on the edge is judged, so there's nothing to guess there.
-      if edge_ends.size < ends.size and not fits(chain, padded) {
-        fail StrungOut { segment: chain[0].first }
+    } else if is_one_vertex(group, margin, on_edge) {
+      ends = group.map(spot => spot.at)
+      clusters.push(Cluster { at: middle_of(ends, margin), ends })
+    } else {
+      for chain in chains(group, padded(margin)) {
+        clusters.push(cluster_of_chain(chain, margin, on_edge))
       }
-
-      clusters.push(Cluster { at: edge_ends.first() else middle_of(ends, padded), ends })
     }
   }
 
   clusters
+}
+
+// True if the spots can be the scattered ends of one interior vertex, and nothing shows otherwise.
+fn is_one_vertex(group: [Spot], margin: F64, on_edge: fn([Point]) -> List<Point>) -> Bool {
+  are_within_two_margins(group, margin)
+    and not has_exact_vertex(group)
+    and not are_joints_side_by_side(group, margin)
+    and on_edge(group.map(spot => spot.at)).is_empty()
+}
+
+// A chain with an end on the edge is placed there. This fails if it's too long to be one vertex.
+fn cluster_of_chain(chain: [Spot], margin: F64, on_edge: fn([Point]) -> List<Point>) -> Cluster {
+  ends = chain.map(spot => spot.at)
+  edge_ends = on_edge(ends)
+
+  // Nothing on the edge is judged, so there's nothing to guess there.
+  if edge_ends.size < ends.size and not are_within_two_margins(chain, margin) {
+    fail StrungOut { segment: chain[0].first }
+  }
+
+  Cluster { at: edge_ends.first() else middle_of(ends, margin), ends }
 }
 
 // They're in order of x and then y.
@@ -102,28 +112,33 @@ fn chains(spots: [Spot], step: F64) -> List<List<Spot>> {
   groups
 }
 
-fn fits(group: [Spot], padded: F64) -> Bool {
-  group.all(spot => group.all(other => distance(spot.at, other.at) <= 2.0 * padded))
+// True if no two of the spots are more than two margins apart.
+fn are_within_two_margins(group: [Spot], margin: F64) -> Bool {
+  group.all(spot => group.all(other => distance(spot.at, other.at) <= 2.0 * padded(margin)))
 }
 
-// True if the drawing shows that there's no vertex somewhere between the spots. Where three
-// segments end at one point, that's the vertex. And a guide that splits two neighboring creases
-// doesn't make them meet.
-fn is_exactly_drawn(group: [Spot], margin: F64) -> Bool {
-  if group.any(spot => spot.far_ends.size >= 3) { return true }
-  group is [one, other]
-    and one.is_joint_beside(other, margin)
-    and other.is_joint_beside(one, margin)
-}
+// Where three segments end at one point, that's the vertex, so it isn't somewhere between the
+// spots.
+fn has_exact_vertex(group: [Spot]) -> Bool { group.any(spot => spot.far_ends.size >= 3) }
 
-// True if each spot is a joint in a straight line, and this one's line misses the other spot, and
-// doesn't cross the other line within twice `margin` of it.
-fn Spot.is_joint_beside(self, other: Spot, margin: F64) -> Bool {
-  line = @straight_line(margin) else return false
+// A guide that splits two neighboring creases leaves a joint in each, and doesn't make them meet.
+fn are_joints_side_by_side(group: [Spot], margin: F64) -> Bool {
+  [one, other] = group else return false
+  line = one.straight_line(margin) else return false
   other_line = other.straight_line(margin) else return false
-  line.offset(other.at).abs() > margin * max(1.0, 2.0 * line.steepness(other_line))
+  passes_by(line, other.at, other_line, margin) and passes_by(other_line, one.at, line, margin)
 }
 
+// True if a line misses a joint, and doesn't cross the joint's own line within two margins of it.
+fn passes_by(line: Segment, joint: Point, joint_line: Segment, margin: F64) -> Bool {
+  gap = line.offset(joint).abs()
+
+  // Along the joint's own line, the gap closes by the sine of the angle between the two.
+  closed_in_two_margins = 2.0 * margin * line.steepness(joint_line)
+  gap > margin and gap > closed_in_two_margins
+}
+
+// The line that the spot is a joint in, if just two segments end there, and they run straight on.
 fn Spot.straight_line(self, margin: F64) -> Segment? {
   [from, to] = @far_ends else return none
   line = Segment { from, to }
@@ -131,8 +146,9 @@ fn Spot.straight_line(self, margin: F64) -> Segment? {
 }
 
 // The first end that has all the others within the margin, or else their average.
-fn middle_of(ends: [Point], padded: F64) -> Point {
-  if ends.first_where(end => ends.all(other => distance(end, other) <= padded)) is some(end) {
+fn middle_of(ends: [Point], margin: F64) -> Point {
+  if ends.first_where(end => ends.all(other => distance(end, other) <= padded(margin)))
+      is some(end) {
     return end
   }
 

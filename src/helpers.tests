@@ -1,7 +1,9 @@
 import random
 import ./crease { Crease }
 import ./format { Format, parse }
+import ./pattern { Pattern }
 import ./plane { Point, Segment, point }
+import ./sheet { Sheet }
 import ./wedge { Degrees, Fold, Wedge }
 
 // Reads a ring such as "M30 V90": a mountain, a 30 degree wedge, a valley and a 90 degree wedge.
@@ -20,6 +22,11 @@ pub fn points_of(text: Str) -> List<Point> {
   })
 }
 
+// Reads segments such as "0,0 4,0  2,0 3,1", two points at a time.
+pub fn segments_of(text: Str) -> List<Segment> {
+  points_of(text).chunks(2).map(ends => Segment { from: ends[0], to: ends[1] })
+}
+
 // Reads creases such as "M 0,0 10,10", and numbers them from 1.
 pub fn numbered_creases(texts: [Str]) -> List<Crease> {
   List.filled_by(texts.size, at => {
@@ -27,6 +34,15 @@ pub fn numbered_creases(texts: [Str]) -> List<Crease> {
     fold: Fold = if texts[at].starts_with("M") { :mountain } else { :valley }
     Crease { line: at + 1, fold, segment: Segment { from: ends[0], to: ends[1] } }
   })
+}
+
+// The sheet is a square that's 10 across, so the margin is 0.0001.
+pub fn square_with(texts: [Str]) -> Pattern {
+  Pattern(Sheet(points_of("0,0 10,0 10,10 0,10")), numbered_creases(texts))
+}
+
+pub fn rings_of(texts: [Str]) -> List<List<Wedge>> {
+  square_with(texts).sites.map(site => site.vertex.wedges)
 }
 
 // Writes a point as the text format does, with all of its digits.

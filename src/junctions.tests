@@ -1,12 +1,8 @@
-import ./helpers { points_of, turned_and_rounded }
+import ./helpers { points_of, segments_of, turned_and_rounded }
 import ./lattice { Line, exact_junctions }
 import ./plane { point }
 
 const margin = 0.0001
-
-fn segments_of(text: Str) -> List<Segment> {
-  points_of(text).chunks(2).map(ends => Segment { from: ends[0], to: ends[1] })
-}
 
 // The paper has no edge here.
 fn edgeless_junctions(segments: [Segment]) -> List<Junction> {
@@ -107,10 +103,4 @@ test "among ends that nearly meet, no end or crossing is overlooked" (lines: Lis
       expect found.any(junction => junction.members.has(index) and junction.members.has(other))
     }
   }
-}
-
-test "the order of the segments doesn't choose among ends that are in the same place" {
-  segments = segments_of(each("0,0 4,0  0.00005,0 0,4", "0.00005,0 0,4  0,0 4,0"))
-  expect edgeless_junctions(segments)[0]
-    == Junction { at: point(0.0, 0.0), spots: points_of("0,0 0.00005,0"), members: [0, 1] }
 }
