@@ -23,11 +23,11 @@ data Spot { at: Point, first: Size, far_ends: List<Point> }
 // one another are a cluster. Failing that, only ends within `margin` of each other are chained
 // together.
 //
-// `on_edge` returns those of the points that are on the paper's edge.
+// `points_on_edge` picks out the points that are on the paper's edge.
 pub fn find_clusters(
   segments: [Segment],
   margin: F64,
-  on_edge: fn([Point]) -> List<Point>,
+  points_on_edge: fn([Point]) -> List<Point>,
 ) -> List<Cluster> {
   require not segments.is_empty(), margin > 0.0
 
@@ -35,12 +35,12 @@ pub fn find_clusters(
   for group in chains(spots_of(segments), 2.0 * padded(margin)) {
     if group is [only] {
       clusters.push(Cluster { at: only.at, ends: [only.at] })
-    } else if is_one_vertex(group, margin, on_edge) {
+    } else if is_one_vertex(group, margin, points_on_edge) {
       ends = group.map(spot => spot.at)
       clusters.push(Cluster { at: middle_of(ends, margin), ends })
     } else {
       for chain in chains(group, padded(margin)) {
-        clusters.push(cluster_of_chain(chain, margin, on_edge))
+        clusters.push(cluster_of_chain(chain, margin, points_on_edge))
       }
     }
   }
@@ -49,17 +49,21 @@ pub fn find_clusters(
 }
 
 // True if the spots can be the scattered ends of one interior vertex, and nothing shows otherwise.
-fn is_one_vertex(group: [Spot], margin: F64, on_edge: fn([Point]) -> List<Point>) -> Bool {
+fn is_one_vertex(group: [Spot], margin: F64, points_on_edge: fn([Point]) -> List<Point>) -> Bool {
   are_within_two_margins(group, margin)
     and not has_exact_vertex(group)
     and not are_joints_side_by_side(group, margin)
-    and on_edge(group.map(spot => spot.at)).is_empty()
+    and points_on_edge(group.map(spot => spot.at)).is_empty()
 }
 
 // A chain with an end on the edge is placed there. This fails if it's too long to be one vertex.
-fn cluster_of_chain(chain: [Spot], margin: F64, on_edge: fn([Point]) -> List<Point>) -> Cluster {
+fn cluster_of_chain(
+  chain: [Spot],
+  margin: F64,
+  points_on_edge: fn([Point]) -> List<Point>,
+) -> Cluster {
   ends = chain.map(spot => spot.at)
-  edge_ends = on_edge(ends)
+  edge_ends = points_on_edge(ends)
 
   // Nothing on the edge is judged, so there's nothing to guess there.
   if edge_ends.size < ends.size and not are_within_two_margins(chain, margin) {

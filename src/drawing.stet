@@ -33,7 +33,7 @@ pub fn Drawing.new(sheet: Sheet, drawn: [Crease]) -> Drawing {
 // A junction's members are positions in `creases`.
 pub fn Drawing.junctions(self) -> List<Junction> {
   segments = @creases.map(whole => whole.crease.segment)
-  find_junctions(segments, @sheet.margin, ends => @sheet.on_edge(ends)) catch e {
+  find_junctions(segments, @sheet.margin, ends => @sheet.points_on_edge(ends)) catch e {
     fail CreaseError.strung_out(@creases[e.segment].crease.line)
   }
 }

@@ -20,11 +20,11 @@ data Crossing { pair: (Size, Size), at: Point, steepness: F64 }
 // not by its position.
 //
 // The junctions come back in order of x and then y. Each segment has to be longer than three times
-// `margin`. `on_edge` returns those of the points that are on the paper's edge.
+// `margin`. `points_on_edge` picks out the points that are on the paper's edge.
 pub fn find_junctions(
   segments: [Segment],
   margin: F64,
-  on_edge: fn([Point]) -> List<Point>,
+  points_on_edge: fn([Point]) -> List<Point>,
 ) -> List<Junction> {
   require margin > 0.0
 
@@ -33,7 +33,7 @@ pub fn find_junctions(
   crossings = find_crossings(segments, grid, margin)
   var search = Search { open_pairs: Set.of(crossings.map(crossing => crossing.pair)) }
 
-  for cluster in find_clusters(segments, margin, on_edge) {
+  for cluster in find_clusters(segments, margin, points_on_edge) {
     search.place(cluster.at, cluster.ends, segments, grid, margin)
   }
 

@@ -36,45 +36,38 @@ pub table SheetError | message: Str {
 // The corners may go around in either direction.
 pub fn Sheet.new(corners: [Point]) -> Sheet {
   if corners.size < 3 { fail SheetError.too_few_corners }
-  size = size_within_limits(corners)
-  margin = size * margin_share
-
-  var area = 0.0
-  for at, from in corners {
-    area += (from - corners[0]).cross(corners[(at + 1) % corners.size] - corners[0]) / 2.0
-  }
+  bounds = bounds_around(corners)
+  area = signed_area(corners)
 
   // A repeated corner adds no side.
   ring = if area < 0.0 { corners.reversed() } else { copy corners }
   sides = List
     .filled_by(ring.size, at => Segment { from: ring[at], to: ring[(at + 1) % ring.size] })
     .filter(side => side.length() > 0.0)
-  hull = hull_of(corners)
 
-  if area.abs() <= size * margin or not sides.all(side => follows(side, hull, margin)) {
+  if bounds.is_too_thin(area.abs()) or not sides.all(side => bounds.is_followed_by(side)) {
     fail SheetError.not_convex
   }
 
-  Sheet { sides, hull, margin }
+  Sheet { sides, hull: bounds.hull, margin: bounds.margin }
 }
 
 // The pieces may come in any order and direction, and may repeat or overlap.
 pub fn Sheet.from_outline(pieces: [Segment]) -> Sheet {
   if pieces.is_empty() { fail OutlineError.missing }
-  ends = pieces.map(piece => piece.from) + pieces.map(piece => piece.to)
-  size = size_within_limits(ends)
-  margin = size * margin_share
-
-  hull = hull_of(ends)
-  area = hull.sum(outer => (outer.from - hull[0].from).cross(outer.span()) / 2.0)
-  if area <= size * margin { fail OutlineError.no_area }
-  check_outline(pieces, hull, margin)
+  bounds = bounds_around(pieces.map(piece => piece.from) + pieces.map(piece => piece.to))
+  if bounds.is_too_thin(bounds.hull_area()) { fail OutlineError.no_area }
+  check_outline(pieces, bounds.hull, bounds.margin)
 
   // The edge follows the pieces into a dent, as it follows a list of corners.
-  Sheet { sides: pieces, hull, margin }
+  Sheet { sides: pieces, hull: bounds.hull, margin: bounds.margin }
 }
 
-fn size_within_limits(corners: [Point]) -> F64 {
+// What a sheet's corners say about it, in whatever order they're joined.
+data Bounds { size: F64, margin: F64, hull: List<Segment> }
+
+// Fails if the corners are outside the limits on a sheet.
+fn bounds_around(corners: [Point]) -> Bounds {
   require not corners.is_empty()
 
   if not corners.all(
@@ -85,22 +78,40 @@ fn size_within_limits(corners: [Point]) -> F64 {
 
   size = extent(corners)
   if without_noise(size) < min_size { fail SheetError.too_small }
-  size
+  hull = convex_hull(corners).filter(outer => outer.length() > 0.0)
+  Bounds { size, margin: size * margin_share, hull }
 }
 
-fn hull_of(corners: [Point]) -> List<Segment> {
-  convex_hull(corners).filter(outer => outer.length() > 0.0)
+// True if a sheet with this area is no more than a strip that's one margin wide.
+fn Bounds.is_too_thin(self, area: F64) -> Bool { area <= @size * @margin }
+
+// This rounds differently from `signed_area`, so using that here would change the answer for some
+// outlines that are exactly at the limit.
+fn Bounds.hull_area(self) -> F64 {
+  @hull.sum(outer => (outer.from - @hull[0].from).cross(outer.span()) / 2.0)
+}
+
+// The area inside a ring of corners. It's negative if they go clockwise.
+fn signed_area(corners: [Point]) -> F64 {
+  var area = 0.0
+  for at, from in corners {
+    area += (from - corners[0]).cross(corners[(at + 1) % corners.size] - corners[0]) / 2.0
+  }
+
+  area
 }
 
 // True if a side lies along the hull, and goes its way or is too short to tell.
-fn follows(side: Segment, hull: [Segment], margin: F64) -> Bool {
-  is_tiny = side.length() <= margin
-  hull.any(
-    outer => (is_tiny or side.span().dot(outer.span()) > 0.0) and is_along(side, outer, margin)
+fn Bounds.is_followed_by(self, side: Segment) -> Bool {
+  is_tiny = side.length() <= @margin
+  @hull.any(
+    outer => (is_tiny or side.span().dot(outer.span()) > 0.0)
+      and hugs_hull_line(side, outer, @margin)
   )
 }
 
-fn is_along(segment: Segment, outer: Segment, margin: F64) -> Bool {
+// True if the segment gets no more than the margin inside the line through one side of the hull.
+fn hugs_hull_line(segment: Segment, outer: Segment, margin: F64) -> Bool {
   outer.offset(segment.from) <= margin and outer.offset(segment.to) <= margin
 }
 
@@ -109,34 +120,35 @@ pub fn Sheet.coarsest_rounding(self) -> F64 { @margin * rounding_share }
 // True if the point is inside the sheet or on its edge.
 pub fn Sheet.contains(self, point: Point) -> Bool {
   // Being near the sides' lines isn't enough, since those stay close far beyond a sharp corner.
-  @hull.all(outer => outer.offset(point) >= 0.0) or @is_near_a_side(point)
+  @hull.all(outer => outer.offset(point) >= 0.0) or @touches_drawn_side(point)
 }
 
 // True if the point is inside the sheet, and not on its edge.
 pub fn Sheet.is_interior(self, point: Point) -> Bool {
-  @hull.all(outer => outer.offset(point) > @margin) and not @is_near_a_side(point)
+  @hull.all(outer => outer.offset(point) > @margin) and not @touches_drawn_side(point)
 }
 
 // Those of some points on the sheet that are on its edge. It's quick if they're close together.
-pub fn Sheet.on_edge(self, points: [Point]) -> List<Point> {
-  if points.is_empty() or @is_clear_of_edge(points[0], 2.0 * extent(points)) { return [] }
+pub fn Sheet.points_on_edge(self, points: [Point]) -> List<Point> {
+  if points.is_empty() or @is_deep_inside(points[0], 2.0 * extent(points)) { return [] }
   points.filter(point => not @is_interior(point))
 }
 
 // If this is true, everything within `radius` of the point is interior. It needn't look at the
 // sides, since no dent is deeper than the margin.
-fn Sheet.is_clear_of_edge(self, point: Point, radius: F64) -> Bool {
+fn Sheet.is_deep_inside(self, point: Point, radius: F64) -> Bool {
   @hull.all(outer => outer.offset(point) > 2.0 * @margin + radius)
 }
 
-fn Sheet.is_near_a_side(self, point: Point) -> Bool {
+// True if the point is within the margin of a side as it was drawn, even in a dent.
+fn Sheet.touches_drawn_side(self, point: Point) -> Bool {
   @sides.any(side => side.distance_to(point) <= @margin)
 }
 
 // True if no part of a segment on the sheet is in its interior.
 pub fn Sheet.is_along_edge(self, segment: Segment) -> Bool {
-  if @is_clear_of_edge(segment.from, 0.0) or @is_clear_of_edge(segment.to, 0.0) { return false }
-  if @hull.any(outer => is_along(segment, outer, @margin))
+  if @is_deep_inside(segment.from, 0.0) or @is_deep_inside(segment.to, 0.0) { return false }
+  if @hull.any(outer => hugs_hull_line(segment, outer, @margin))
       or @sides.any(side => side.covers(segment, @margin)) {
     return true
   }
