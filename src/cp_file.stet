@@ -1,5 +1,5 @@
 // Reads a .cp file, which has a line "TYPE X1 Y1 X2 Y2" for each stroke.
-import ./format { InvalidPattern }
+import ./invalid_pattern { InvalidPattern }
 import ./plane { Segment, point }
 import ./stroke { Kind, Stroke }
 

@@ -1,6 +1,6 @@
 // Reads a FOLD file, which is a JSON object that lists points, and edges between them.
 import json { Node }
-import ./format { InvalidPattern }
+import ./invalid_pattern { InvalidPattern }
 import ./plane { Point, Segment, point }
 import ./stroke { Kind, Stroke }
 
