@@ -21,19 +21,28 @@ The margin is 1/100,000 of the sheet's size. README.md gives the fine limits of 
     lists no vertex outside it.
 
 ## Other rules that a user would notice
-- Two creases of the same kind that overlap are one crease. A mountain that overlaps a valley makes
-  the pattern invalid. A crease with both ends on another overlaps it, at whatever angle.
+- Two creases of the same kind that overlap are one crease, though a failure names both. A mountain that
+  overlaps a valley makes the pattern invalid. A crease with both ends on another overlaps it, at
+  whatever angle.
 - A crease that goes outside the sheet makes the pattern invalid.
-- A sheet counts as convex if no dent is deeper than the margin.
 - The loose end of a crease is a vertex with one crease, and fails. A point where one straight crease
   is continued by another is a vertex with two.
+- A group of ends is one vertex if no two are over twice the margin apart, and no other end is that close
+  to them. It's placed at an end that has the rest within the margin, or else at their average.
+- Otherwise, ends only join if steps of up to one margin lead from one to the other. The same goes for
+  a group that touches the edge, a group in which three creases end at exactly one point, and two
+  joints in straight creases that run side by side. Ends that such steps join are too strung out if two
+  are over twice the margin apart, and they aren't all on the edge.
 - If one of the ends that are joined into a vertex is on the paper's edge, so is that vertex.
 - A crease passes through a vertex if it's within the margin of any of the ends that meet there.
-- A sliver may start up to one margin from its crease's end, but may not run back over the crease by
-  more. One that carries on from several creases joins the one whose joint is clearest of other
-  creases, and any that point the same way and are as well in line with it.
-- A crease and its slivers are judged as one straight crease, from tip to tip. If that misses a vertex
+- A sliver may have no length. It may start up to one margin from its crease's end, but may not run back
+  over the crease by more. One that carries on from several creases joins the one whose joint is clearest
+  of other creases, and any that point the same way and are as well in line with it.
+- A crease and its slivers are judged as one straight crease, from tip to tip, so their joints aren't
+  vertices. A failure at one end names the slivers at that end too. If the straight crease misses a vertex
   that one of its pieces reaches, the failure names the piece but doesn't count it as a crease.
+- For the default tolerance, a crease counts as rounded at the last decimal place that any of its
+  coordinates uses, and by no more than a millionth of the sheet's size.
 - The tolerance also applies to "no wider than either neighbor".
 - If no order of the final test's steps finishes, the reason describes what's left after always taking
   the wedge that's narrowest compared with its neighbors.
@@ -49,6 +58,11 @@ The margin is 1/100,000 of the sheet's size. README.md gives the fine limits of 
 - In FOLD, letters are capitals, and an index may be written as 2.0. Every listed point has to be well
   formed, even if no edge uses it. `frame_classes` may be missing or null, and is otherwise a list of
   strings. Giving it or one of the three lists twice is bad input, but other keys may repeat.
-- A box's numbers are written like a pattern's, with no spaces, and may be as large as a float can.
+- A FOLD point may have a third number if that's 0. Other keys and further frames are ignored, and
+  vertices are found from the geometry, whichever points the file lists.
+- A box's corners may come in either order. Its numbers are the pattern's own coordinates, with no spaces,
+  and may be as large as a float can, so it may reach past the sheet or miss it.
+- A second `--box` is bad input, and so is a bad pattern, even if its mistake is outside the box.
+- If the only failures are outside the box, the report says so.
 - A vertex that's exactly one margin beyond a box is in it, however floats round. That widens the
   margin by a billionth, plus 1e-15 of the vertex's coordinate.
